@@ -1,0 +1,21 @@
+# Notes
+
+## Open questions
+- **Who may record an adoption?** The spec keeps only renewal for the poster. So any node that holds
+  a listing may withdraw it, even while its poster is unreachable and goes on renewing.
+- **What are the renewal rules?** A listing can be renewed a fixed number of times, only before it
+  expires, and for at most the longest lifetime from that moment. Without a fixed number, a
+  withdrawal that the poster hasn't heard of could never be forgotten.
+- **What survives a crash?** All that the node has recorded: each step counts as saved before
+  anything is sent. A lost disk isn't simulated.
+- **Can a node lie?** No. Messages are lost, delayed, reordered and replayed, but never forged, and
+  all nodes share one policy. A real network would need posters to sign their listings.
+
+## Rules that must always hold
+1. Once a site has heard that an animal was adopted, it never shows that listing again, even after
+   it forgets the withdrawal, as long as its clock stays within the stated error.
+2. Passing a listing along never extends its life.
+3. Only the original poster can renew a listing.
+4. No site shows a listing once its own clock has reached the expiry.
+5. Every withdrawal can be forgotten, at a time that the site works out for itself.
+6. A live listing that reaches a site is shown there, unless it was withdrawn.

@@ -1,0 +1,61 @@
+// What nodes store and send to each other, and how long each record matters.
+import ./times { Span, Time }
+
+pub const max_renewals = 1_000_000
+
+pub type Renewals = Int where 0 <= it <= max_renewals
+
+// The limits that all nodes agree on.
+pub data Policy {
+  lifetime: Span,      // the longest that one post or renewal can last
+  renewals: Renewals,  // how often one listing can be renewed
+  clock_error: Span,   // how far a clock may be from the true time, in either direction
+}
+
+pub type NodeId = Size
+
+// A poster never uses a serial number twice.
+pub data ListingId { poster: NodeId, serial: Int }
+
+// One version of a listing. A renewal makes a new version with the same id.
+pub data Listing { id: ListingId, animal: Text, renewals: Renewals, expires: Time }
+
+pub type Status =
+  | listed
+  | reported   // It's withdrawn, but the poster may not know, and may still be renewing it.
+  | confirmed  // The poster has withdrawn it, so this version is its last.
+
+// All that a node knows about a listing. A message is just a copy of a record.
+pub data Record { listing: Listing, status: Status }
+
+pub fn Record.is_withdrawal(self) -> Bool { @status is not :listed }
+
+pub fn Record.is_visible(self, clock: Time) -> Bool {
+  @status is :listed and clock < @listing.expires
+}
+
+// Whether this is later news than another record of the same listing.
+pub fn Record.supersedes(self, other: Record) -> Bool {
+  if @status == other.status { return @listing.renewals > other.listing.renewals }
+  @status is :confirmed or other.status is :listed
+}
+
+// How far apart two good clocks can be, and so how far one can jump back.
+pub fn Policy.clock_spread(self) -> Int { 2 * @clock_error }
+
+// The latest that a listing could expire if its poster used every renewal that's left. Each has to
+// come before the previous expiry, so it adds less than one lifetime.
+pub fn Policy.expiry_if_renewed(self, listing: Listing) -> Time {
+  listing.expires + (@renewals - listing.renewals) * @lifetime
+}
+
+// The reading of its own clock at which a node may forget the record. By then no good clock can
+// ever again read a time at which a version that the record speaks for is live.
+pub fn Policy.forget_at(self, record: Record) -> Time {
+  last_expiry = match record.status {
+    :listed | :confirmed => record.listing.expires
+    :reported => @expiry_if_renewed(record.listing)
+  }
+
+  last_expiry + @clock_spread()
+}

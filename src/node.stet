@@ -22,6 +22,18 @@ pub table Refusal  | reason: Str {
   no_extension     | "the listing already lasts that long"
 }
 
+// Why a message changes nothing.
+pub table Ignored | reason: Str {
+  old_news        | "it knows that already"
+  own_listing     | "the listing is its own"
+  withdrawn       | "it remembers the withdrawal"
+  expired         | "it has expired"
+  too_long        | "it would outlast the longest lifetime"
+  outlived        | "every version of the listing has expired"
+}
+
+pub type Receipt = stored(Record) | ignored(Ignored)
+
 pub fn Node.new(id: NodeId, policy: Policy) -> Node { Node { id, policy } }
 
 pub fn Node.shows(self, id: ListingId, clock: Time) -> Bool {
@@ -57,6 +69,84 @@ pub fn Node.renew(edit self, id: ListingId, lifetime: Span, clock: Time) -> Reco
 pub fn Node.withdraw(edit self, id: ListingId) -> Record {
   listing = @open_listing(id)
   @store(Record { listing, status: if id.poster == @id { :confirmed } else { :reported } })
+}
+
+pub fn Node.receive(edit self, message: Record, clock: Time) -> Receipt {
+  spec id = message.listing.id
+  spec held = old @records.get(id)
+
+  // Another node's live listing is shown, unless it's known to be withdrawn or renewed since.
+  claim if message.status is :listed
+      and id.poster != @id
+      and clock < message.listing.expires <= clock + @policy.lifetime + 2 * @policy.clock_error
+      and (held is none
+        or (held is some(record)
+          and record.status is :listed
+          and record.listing.renewals < message.listing.renewals)) {
+    @shows(id, clock) and @records.get(id) == message
+  }
+
+  if @objection(message, clock) is some(reason) { return :ignored(reason) }
+
+  // Once the poster hears of an adoption it stops renewing, and by saying which version was its
+  // last, it lets everyone forget sooner.
+  if message.listing.id.poster == @id
+      and @records.get(message.listing.id) is some(own)
+      and own.status is :listed {
+    return :stored(@store(Record { listing: own.listing, status: :confirmed }))
+  }
+
+  :stored(@store(message))
+}
+
+// Drops a listing's record if its time has come, and returns whether it did. It's safe to call this
+// late, or never.
+pub fn Node.forget_if_due(edit self, id: ListingId, clock: Time) -> Bool {
+  claim if old @records.get(id) is some(held) {
+    spec renewals_left = if held.status is :reported {
+      @policy.renewals - held.listing.renewals
+    } else {
+      0
+    }
+
+    spec due = held.listing.expires + renewals_left * @policy.lifetime + 2 * @policy.clock_error
+    result == (clock >= due) and result == not @records.has(id)
+  }
+
+  record = @records.get(id) else return false
+  if clock < @policy.forget_at(record) { return false }
+  @records.swap_remove(id)
+  true
+}
+
+// Whether a record is still worth passing along.
+pub fn Node.would_share(self, record: Record, clock: Time) -> Bool {
+  if record.is_withdrawal() { clock < @policy.forget_at(record) } else { record.is_visible(clock) }
+}
+
+fn Node.objection(self, message: Record, clock: Time) -> Ignored? {
+  held = @records.get(message.listing.id)
+  if held is some(record) and not message.supersedes(record) {
+    return if record.is_withdrawal() and not message.is_withdrawal() {
+      :withdrawn
+    } else {
+      :old_news
+    }
+  }
+
+  // Even a withdrawal that's due to be forgotten replaces a record that would be kept for longer.
+  if message.is_withdrawal() {
+    return if held is none and clock >= @policy.forget_at(message) { :outlived } else { none }
+  }
+
+  // A poster that took an old version back could renew it, and so get its renewals twice.
+  if message.listing.id.poster == @id { return :own_listing }
+  if clock >= message.listing.expires { return :expired }
+  if message.listing.expires > clock + @policy.lifetime + @policy.clock_spread() {
+    return :too_long
+  }
+
+  none
 }
 
 fn Node.expiry_after(self, lifetime: Span, clock: Time) -> Time {

@@ -51,3 +51,75 @@ test "a node can't withdraw a listing that it has never seen" {
   var mirror = Node(1, policy)
   expect mirror.withdraw(biscuit) fails :unknown
 }
+
+fn mirror_with(record: Record) -> Node {
+  var mirror = Node(1, policy)
+  expect mirror.receive(record, 0) == :stored(record)
+  mirror
+}
+
+test "a listing that arrives late keeps its expiry" {
+  listed = posted().1
+  var mirror = Node(1, policy)
+  expect mirror.receive(listed, 14 * day) == :ignored(:expired)
+  expect mirror.receive(listed, 14 * day - 1) == :stored(listed)
+  expect not mirror.shows(biscuit, 14 * day)
+  expect not mirror.would_share(listed, 14 * day)
+}
+
+test "a mirror can't renew" {
+  var mirror = mirror_with(posted().1)
+  expect mirror.renew(biscuit, 14 * day, day) fails :not_poster
+}
+
+test "an old version doesn't replace a renewal" {
+  var (shelter, listed) = posted()
+  var mirror = mirror_with(listed)
+  renewed = shelter.renew(biscuit, 14 * day, day)
+  expect mirror.receive(renewed, day) == :stored(renewed)
+  expect mirror.receive(listed, day) == :ignored(:old_news)
+}
+
+test "a listing is refused only if no two good clocks explain its expiry" {
+  listed = posted().1
+  var mirror = Node(1, policy)
+  expect mirror.receive(listed, -2 * hour - 1) == :ignored(:too_long)
+  expect mirror.receive(listed, -2 * hour) == :stored(listed)
+}
+
+test "a withdrawal can overtake its listing" {
+  var (shelter, listed) = posted()
+  var mirror = mirror_with(shelter.withdraw(biscuit))
+  expect mirror.receive(listed, day) == :ignored(:withdrawn)
+}
+
+test "after a withdrawal is forgotten, a clock can jump back by twice its error" {
+  var (shelter, listed) = posted()
+  withdrawal = shelter.withdraw(biscuit)
+  var mirror = mirror_with(withdrawal)
+  expect not mirror.forget_if_due(biscuit, 14 * day + 2 * hour - 1)
+  expect mirror.forget_if_due(biscuit, 14 * day + 2 * hour)
+  expect mirror.receive(listed, 14 * day) == :ignored(:expired)
+  expect mirror.receive(withdrawal, 14 * day + 2 * hour) == :ignored(:outlived)
+  expect mirror.records.is_empty()
+}
+
+test "a poster confirms a mirror's withdrawal with its last version" {
+  var (shelter, listed) = posted()
+  var mirror = mirror_with(listed)
+  report = mirror.withdraw(biscuit)
+  renewed = shelter.renew(biscuit, 14 * day, 10 * day)
+  expect mirror.receive(renewed, 20 * day) == :ignored(:withdrawn)
+
+  confirmation = Record { listing: renewed.listing, status: :confirmed }
+  expect shelter.receive(report, 20 * day) == :stored(confirmation)
+  expect not mirror.forget_if_due(biscuit, 30 * day)
+  expect mirror.receive(confirmation, 30 * day) == :stored(confirmation)
+  expect mirror.forget_if_due(biscuit, 30 * day)
+}
+
+test "a poster never takes its own listing back, whatever its clock says" {
+  var (shelter, listed) = posted()
+  expect shelter.forget_if_due(biscuit, 15 * day)
+  expect shelter.receive(listed, day) == :ignored(:own_listing)
+}

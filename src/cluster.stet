@@ -22,8 +22,87 @@ pub type Cluster {
   pub readonly sites: List<Site>,
   issued: Set<Record> = Set(),  // every record that any node has made
 }
+  // A node whose clock has been good never shows a listing whose withdrawal it has heard of.
+  claim every site in @sites {
+    every id in site.heard_withdrawn {
+      if site.has_kept_time and site.node.records.get(id) is some(held) and held.status is :listed {
+        @now + site.skew >= held.listing.expires
+      }
+    }
+  }
+
+  // Only a post or a renewal makes a new version of a listing, and nodes hold no other versions.
+  claim every method except [post, renew] {
+    every record in @issued {
+      any earlier in old @issued { earlier.listing == record.listing }
+    }
+  }
+  claim every site in @sites {
+    every _, held in site.node.records { @issued.has(held) }
+  }
+
+  // The observer keeps its notes, and only `set_skew` can make it distrust a clock.
+  claim every method {
+    @sites.size == old @sites.size and every at, site in old @sites {
+      every id in site.heard_withdrawn { @sites[at].heard_withdrawn.has(id) }
+    }
+  }
+  claim every method except [set_skew] {
+    every at, site in old @sites { @sites[at].has_kept_time == site.has_kept_time }
+  }
+
+  // The rest says why the first claim goes on holding.
+  claim every at, site in @sites { site.node.id == at and site.node.policy == @policy }
+  claim every site in @sites {
+    if site.has_kept_time { -@policy.clock_error <= site.skew <= @policy.clock_error }
+  }
+
+  // A new listing's id is never one that's been used.
+  claim every record in @issued {
+    record.listing.id.poster < @sites.size
+      and record.listing.id.serial < @sites[record.listing.id.poster].node.next_serial
+  }
+
+  // While a poster holds its listing, it holds the newest version.
+  claim every record in @issued {
+    if @sites[record.listing.id.poster].node.records.get(record.listing.id) is some(own)
+        and own.status is :listed {
+      record.status is not :confirmed
+        and record.listing.expires <= own.listing.expires
+        and last_expiry(@policy, own) <= last_expiry(@policy, record)
+    }
+  }
+
+  // Any one record puts a limit on all the versions of its listing.
+  claim every record in @issued {
+    every other in @issued {
+      if other.listing.id == record.listing.id {
+        other.listing.expires <= last_expiry(@policy, record)
+      }
+    }
+  }
+
+  // A good clock lets go of a withdrawal only when that limit has passed on all good clocks.
+  claim every site in @sites {
+    every id in site.heard_withdrawn {
+      if site.has_kept_time {
+        (site.node.records.get(id) is some(held) and held.status is not :listed)
+          or any record in @issued {
+            record.listing.id == id and last_expiry(@policy, record) + @policy.clock_error <= @now
+          }
+      }
+    }
+  }
+
+// The latest that any version of a record's listing can expire, including those not yet made.
+spec fn last_expiry(policy: Policy, record: Record) -> Int {
+  if record.status is :confirmed { return record.listing.expires }
+  record.listing.expires + (policy.renewals - record.listing.renewals) * policy.lifetime
+}
 
 pub fn Cluster.new(policy: Policy, size: Size) -> Cluster {
+  claim every site in result.sites { site.has_kept_time }
+
   Cluster { policy, sites: List.filled_by(size, id => Site { node: Node(id, policy) }) }
 }
 
@@ -31,6 +110,8 @@ pub fn Cluster.clock(self, at: NodeId) -> Time { @now + @sites[at].skew }
 
 // Whether a node is showing a listing whose withdrawal it has heard of.
 pub fn Cluster.has_reappeared(self, at: NodeId, id: ListingId) -> Bool {
+  claim if @sites[at].has_kept_time { not result }
+
   @sites[at].heard_withdrawn.has(id) and @sites[at].node.shows(id, @clock(at))
 }
 
@@ -41,11 +122,23 @@ pub fn Cluster.advance_to(edit self, time: Time) {
 }
 
 pub fn Cluster.set_skew(edit self, at: NodeId, skew: Skew) {
+  claim every other, site in old @sites {
+    spec goes_wrong = other == at and not (-@policy.clock_error <= skew <= @policy.clock_error)
+    @sites[other].has_kept_time == (site.has_kept_time and not goes_wrong)
+  }
+
   @sites[at].skew = skew
   if skew.abs() > @policy.clock_error { @sites[at].has_kept_time = false }
 }
 
 pub fn Cluster.post(edit self, at: NodeId, animal: Str, lifetime: Span) -> Record {
+  // Posting can't be used to renew.
+  claim every record in @issued {
+    (old @issued).has(record)
+      or (record.listing.id.poster == at
+        and every earlier in old @issued { earlier.listing.id != record.listing.id })
+  }
+
   clock = @clock(at)
   record = @sites[at].node.post(animal, lifetime, clock)
   @issued.add(record)
@@ -53,6 +146,9 @@ pub fn Cluster.post(edit self, at: NodeId, animal: Str, lifetime: Span) -> Recor
 }
 
 pub fn Cluster.renew(edit self, at: NodeId, id: ListingId, lifetime: Span) -> Record {
+  // Only its poster makes a new version of a listing.
+  claim every record in @issued { (old @issued).has(record) or record.listing.id.poster == at }
+
   clock = @clock(at)
   record = @sites[at].node.renew(id, lifetime, clock)
   @issued.add(record)
@@ -60,6 +156,8 @@ pub fn Cluster.renew(edit self, at: NodeId, id: ListingId, lifetime: Span) -> Re
 }
 
 pub fn Cluster.withdraw(edit self, at: NodeId, id: ListingId) -> Record {
+  claim if succeeds { @sites[at].heard_withdrawn.has(id) }
+
   record = @sites[at].node.withdraw(id)
   @issued.add(record)
   @sites[at].heard_withdrawn.add(id)
@@ -68,6 +166,8 @@ pub fn Cluster.withdraw(edit self, at: NodeId, id: ListingId) -> Record {
 
 pub fn Cluster.deliver(edit self, at: NodeId, message: Record) -> Receipt {
   require @issued.has(message)  // The network doesn't forge messages.
+
+  claim if message.status is not :listed { @sites[at].heard_withdrawn.has(message.listing.id) }
 
   clock = @clock(at)
   receipt = @sites[at].node.receive(message, clock)

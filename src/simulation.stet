@@ -1,0 +1,213 @@
+// Runs a scenario's steps on a cluster and a network, and says what happened.
+import ./cluster { Cluster }
+import ./network { Network }
+import ./node { Receipt, Refusal }
+import ./records { Listing, ListingId, NodeId, Policy, Record }
+import ./scenario { Action, Replayed, Step }
+import ./times { Time }
+
+pub data Event { time: Time, at: NodeId, what: Happening }
+
+pub type Happening =
+  | acted(Record)
+  | refused(Action, Refusal)
+  | was_down(Action)
+  | received(Record, from: NodeId?, Receipt)  // A replay is from nobody.
+  | missed(Record, from: NodeId?)
+  | expired(Listing)
+  | unexpired(Listing)  // The clock was set back.
+  | forgot(Record)
+  | reappeared(Listing)
+
+// A reading of a node's own clock at which to look at a listing again.
+type Timer { due: Time, id: ListingId }
+
+// The machine that a node runs on.
+type Host { is_up: Bool = true, timers: Heap<Timer> = Heap(), showing: Set<ListingId> = Set() }
+
+pub type Simulation {
+  pub readonly cluster: Cluster,
+  network: Network,
+  hosts: List<Host>,
+  ids: Map<Text, ListingId> = Map(),  // by the animal's name
+  events: List<Event> = [],
+}
+
+pub fn Simulation.new(policy: Policy, size: Size) -> Simulation {
+  Simulation {
+    cluster: Cluster(policy, size),
+    network: Network(size),
+    hosts: List.filled(size, Host {}),
+  }
+}
+
+pub fn Simulation.is_up(self, at: NodeId) -> Bool { @hosts[at].is_up }
+
+// Takes a step, and returns all that came of it before the next one is due.
+pub fn Simulation.run(edit self, step: Step) -> List<Event> {
+  var end = @cluster.now
+  match step {
+    :act(at, action) => @act(at, action)
+    :link(a, b, delay) => {
+      @network.link(a, b, delay)
+      @exchange_records(a, b)
+    }
+    :cut(a, b) => @network.cut(a, b)
+    :clock(at, skew) => {
+      @cluster.set_skew(at, skew)
+      if @is_up(at) { @review_all(at) }
+    }
+    :crash(at) => @hosts[at].is_up = false
+    :restart(at) => @restart(at)
+    :replay(to, animal, which) => @replay(to, animal, which)
+    :wait(span) => end += span
+    :show => {}
+  }
+
+  @run_until(end)
+  replace(edit @events, [])
+}
+
+fn Simulation.act(edit self, at: NodeId, action: Action) {
+  if not @is_up(at) { return @log(at, :was_down(action)) }
+  record = @carry_out(at, action) catch refusal { return @log(at, :refused(action, refusal)) }
+  @ids[record.listing.animal] = record.listing.id
+  @log(at, :acted(record))
+  @spread(at, record, skip: none)
+}
+
+fn Simulation.carry_out(edit self, at: NodeId, action: Action) -> Record {
+  match action {
+    :post(animal, lifetime) => @cluster.post(at, animal, lifetime)
+    :renew(animal, lifetime) => @cluster.renew(at, @id_of(animal), lifetime)
+    :adopt(animal) => @cluster.withdraw(at, @id_of(animal))
+  }
+}
+
+fn Simulation.id_of(self, animal: Str) -> ListingId { @ids.get(animal) else fail Refusal.unknown }
+
+fn Simulation.restart(edit self, at: NodeId) {
+  @hosts[at].is_up = true
+  @review_all(at)
+  for peer in @network.peers(at) { @exchange_records(at, peer) }
+}
+
+fn Simulation.replay(edit self, to: NodeId, animal: Str, which: Replayed) {
+  id = @ids.get(animal) else return  // Its post was refused, so nothing was ever sent.
+  for record in @network.carried(id) {
+    is_wanted = match which {
+      :everything => true
+      :listings => not record.is_withdrawal()
+      :withdrawals => record.is_withdrawal()
+    }
+
+    if is_wanted { @deliver(to, record, from: none) }
+  }
+}
+
+// Two nodes that have just got in touch catch up by sending each other all that's worth sharing.
+fn Simulation.exchange_records(edit self, a: NodeId, b: NodeId) {
+  if not (@is_up(a) and @is_up(b)) { return }
+  for record in @cluster.sites[a].node.records.values() { @offer(a, b, record) }
+  for record in @cluster.sites[b].node.records.values() { @offer(b, a, record) }
+}
+
+fn Simulation.offer(edit self, from: NodeId, to: NodeId, record: Record) {
+  if @cluster.sites[from].node.would_share(record, @cluster.clock(from)) {
+    @network.send(from, to, record, @cluster.now)
+  }
+}
+
+fn Simulation.deliver(edit self, to: NodeId, message: Record, from: NodeId?) {
+  if not @is_up(to) { return @log(to, :missed(message, from)) }
+  receipt = @cluster.deliver(to, message)
+  @log(to, :received(message, from, receipt))
+
+  // A poster's confirmation is news even to the node that told it.
+  if receipt is :stored(record) {
+    @spread(to, record, skip: if record == message { from } else { none })
+  }
+}
+
+// Passes on a record that a node has just stored, and sets its timers.
+fn Simulation.spread(edit self, at: NodeId, record: Record, skip: NodeId?) {
+  for peer in @network.peers(at) {
+    if peer != skip { @offer(at, peer, record) }
+  }
+
+  id = record.listing.id
+  @set_timer(at, id, @cluster.policy.forget_at(record))
+  if record.is_withdrawal() {
+    @hosts[at].showing.swap_remove(id)
+  } else {
+    @display(at, record.listing)
+  }
+
+  @run_timers(at)
+}
+
+fn Simulation.display(edit self, at: NodeId, listing: Listing) {
+  @set_timer(at, listing.id, listing.expires)
+  is_new = @hosts[at].showing.add(listing.id)
+  if is_new and @cluster.has_reappeared(at, listing.id) { @log(at, :reappeared(listing)) }
+}
+
+// Brings one record up to date with its node's clock.
+fn Simulation.review(edit self, at: NodeId, id: ListingId) {
+  record = @cluster.sites[at].node.records.get(id) else return  // An old timer can outlive it.
+  if not @cluster.sites[at].node.shows(id, @cluster.clock(at)) {
+    if @hosts[at].showing.swap_remove(id) { @log(at, :expired(record.listing)) }
+  } else if not @hosts[at].showing.has(id) {
+    @log(at, :unexpired(record.listing))
+    @display(at, record.listing)
+  }
+
+  if @cluster.forget_if_due(at, id) { @log(at, :forgot(record)) }
+}
+
+fn Simulation.review_all(edit self, at: NodeId) {
+  for id in @cluster.sites[at].node.records.keys() { @review(at, id) }
+}
+
+// At any one time the timers go first, so that nodes forget as early as the rules let them.
+fn Simulation.run_until(edit self, end: Time) {
+  loop {
+    for at in 0..@hosts.size { @run_timers(at) }
+    while @network.take_arrived(@cluster.now) is some(message) {
+      @deliver(message.to, message.record, from: message.from)
+    }
+
+    if @cluster.now == end { return }
+    @cluster.advance_to(@next_stop(end))
+  }
+}
+
+fn Simulation.next_stop(self, end: Time) -> Time {
+  var next = min(@network.next_arrival() else end, end)
+  for at, host in @hosts {
+    if host.is_up and host.timers.peek() is some(timer) {
+      next = min(next, timer.due - @cluster.sites[at].skew)
+    }
+  }
+
+  next
+}
+
+fn Simulation.set_timer(edit self, at: NodeId, id: ListingId, due: Time) {
+  @hosts[at].timers.push(Timer { due, id }, is_due_first)
+}
+
+fn Simulation.run_timers(edit self, at: NodeId) {
+  while @is_up(at) and @hosts[at].timers.peek() is some(timer) and timer.due <= @cluster.clock(at) {
+    @hosts[at].timers.pop(is_due_first)
+    @review(at, timer.id)
+  }
+}
+
+fn is_due_first(a: Timer, b: Timer) -> Bool {
+  (a.due, a.id.poster, a.id.serial) < (b.due, b.id.poster, b.id.serial)
+}
+
+fn Simulation.log(edit self, at: NodeId, take what: Happening) {
+  @events.push(Event { time: @cluster.now, at, what })
+}

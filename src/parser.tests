@@ -1,0 +1,88 @@
+test "every kind of line is read" {
+  scenario = parse("""
+    # A comment, and a blank line.
+
+    lifetime 10s
+    renewals 1
+    clock-error 2s
+    nodes a b  # two of them
+    link a b
+    link b a 3s
+    post a Zoë
+    post b Rex 5s
+    renew a Zoë
+    renew b Rex 6s
+    adopt b Zoë
+    cut a b
+    clock a -1s
+    clock b +1m
+    crash b
+    restart b
+    replay a Rex
+    replay a Rex listings
+    replay a Rex withdrawals
+    wait 1h
+    show
+    """)
+  expect scenario.policy == Policy { lifetime: 10, renewals: 1, clock_error: 2 }
+  expect scenario.names == ["a", "b"]
+  expect scenario.steps == [
+    :link(0, 1, 0),
+    :link(1, 0, 3),
+    :act(0, :post("Zoë", 10)),
+    :act(1, :post("Rex", 5)),
+    :act(0, :renew("Zoë", 10)),
+    :act(1, :renew("Rex", 6)),
+    :act(1, :adopt("Zoë")),
+    :cut(0, 1),
+    :clock(0, -1),
+    :clock(1, 60),
+    :crash(1),
+    :restart(1),
+    :replay(0, "Rex", :everything),
+    :replay(0, "Rex", :listings),
+    :replay(0, "Rex", :withdrawals),
+    :wait(3600),
+    :show,
+  ]
+}
+
+// What's wrong with a line that follows two good ones.
+fn problem_with(line: Str) -> Text {
+  _ = parse("nodes a b\npost a Rex\n{line}") catch e {
+    expect e.number == 3
+    return e.problem
+  }
+
+  "nothing"
+}
+
+test "a mistake is reported with its line" {
+  expect problem_with("dance") == "unknown command: dance"
+  expect problem_with("adopt a") == "expected: adopt NODE ANIMAL"
+  expect problem_with("crash c") == "no earlier line declares the node c"
+  expect problem_with("adopt a Rix") == "no earlier line posts Rix"
+  expect problem_with("post b Rex") == "there's already a listing named Rex"
+  expect problem_with("nodes c a") == "there's already a node named a"
+  expect problem_with("nodes \u{1b}[2J") == "a name can't have control characters"
+  expect problem_with("link a a") == "a link needs two different nodes"
+  expect problem_with("renewals 5") == "renewals has to come before the first step"
+  expect problem_with("wait -1d")
+    == "expected a span such as 14d or 1h30m, up to 100000d, but found -1d"
+}
+
+test "a policy has to be in range" {
+  expect parse(each("lifetime 0s", "renewals -1", "renewals 1000001")) fails BadLine {
+    number: 1,
+    ..,
+  }
+}
+
+const vocabulary: List<Text> = [
+  "nodes", "post", "link", "clock", "replay", "lifetime", "a", "b", "1d", "-", "é", "#", "\n",
+]
+
+test "no jumble of words makes the parser panic" (picks: List<u8>) {
+  words = picks.map(pick => vocabulary[Int(pick) % vocabulary.size])
+  _ = parse("nodes a b\n{words.join(" ")}") catch e { expect e.number >= 2 }
+}

@@ -1,0 +1,88 @@
+// These tests run the real main on a simulated machine.
+import server/scenarios { CommandResult, run_command, write_file }
+
+const adoption: [u8] = embed "../scenarios/adoption.txt"
+const broken_clock: [u8] = embed "../scenarios/broken-clock.txt"
+const late_messages: [u8] = embed "../scenarios/late-messages.txt"
+
+// Runs a test's commands on a machine whose file "in" holds the scenario.
+fn with_scenario(text: [u8], scene: fn()) {
+  scenarios.run(main, autostart: false, () => {
+    write_file("in", text)
+    scene()
+  })
+}
+
+test "an adoption through a partner, from start to finish" with scenarios {
+  expected = """
+    Listings last up to 14d, with up to 2 renewals. Clocks may be off by 1h.
+
+              0s  shelter  posts Biscuit, to show until 14d
+              0s  partner  gets Biscuit's listing from shelter, to show until 14d
+              3d  partner  withdraws Biscuit, to remember until 42d2h
+             13d  shelter  renews Biscuit, to show until 27d
+    --- At 13d ---
+    shelter (clock 13d)
+      Biscuit  visible  until 27d
+    partner (clock 13d)
+      Biscuit  withdrawn  forget at 42d2h = expiry 14d + 2 renewals x 14d + 2 x clock error 1h
+
+             13d  partner  ignores Biscuit's renewal 1 from shelter: it remembers the withdrawal
+             13d  shelter  confirms Biscuit's unconfirmed withdrawal from partner, to remember until 27d2h
+             13d  partner  gets Biscuit's withdrawal from shelter, to remember until 27d2h
+           27d1h  partner  forgets Biscuit's withdrawal
+           27d1h  partner  ignores Biscuit's listing from a replay: it has expired
+           27d1h  partner  ignores Biscuit's renewal 1 from a replay: it has expired
+    --- At 27d1h ---
+    shelter (clock 27d1h)
+      Biscuit  withdrawn  forget at 27d2h = expiry 27d + 2 x clock error 1h
+    partner (clock 27d)
+      nothing
+
+    No withdrawn listing reappeared.
+
+    """
+  with_scenario(adoption, () => {
+    expect run_command("run in") == CommandResult { stdout: expected }
+  })
+}
+
+test "a reappearance is printed even in a quiet run, which exits with 1" with scenarios {
+  expected = """
+    Listings last up to 14d, with up to 3 renewals. Clocks may be off by 1h.
+
+           14d1h  mirror   SHOWS Biscuit AGAIN, AFTER ITS WITHDRAWAL
+    --- At 14d1h ---
+    shelter (clock 14d1h)
+      Biscuit  withdrawn  forget at 14d2h = expiry 14d + 2 x clock error 1h
+    mirror (clock 13d23h59m59s, which has broken its limit)
+      Biscuit  visible  until 14d
+
+    A withdrawn listing reappeared on mirror, whose clock broke its limit.
+
+    """
+  with_scenario(broken_clock, () => {
+    expect run_command("run in -q") == CommandResult { exit_code: 1, stdout: expected }
+  })
+}
+
+test "refusals, crashes and late messages are explained" with scenarios {
+  with_scenario(late_messages, () => {
+    output = run_command("run in").stdout
+    expect output.contains(" 1d  hub     can't renew Pepper: only its poster can\n")
+    expect output.contains(" 1d5m  hub     misses Mochi's withdrawal from foster: it's down\n")
+    expect output.contains("hub (down, clock 3d)\n  Mochi   offline  until 14d\n")
+    expect output.contains(" 21d  mirror  ignores Pepper's listing from foster: it has expired\n")
+  })
+}
+
+test "a scenario that can't be read exits with 2, before any of it runs" with scenarios {
+  with_scenario([0xff], () => {
+    expect run_command("run in")
+      == CommandResult { exit_code: 2, stderr: "listings: the scenario isn't UTF-8\n" }
+    expect run_command("run x")
+      == CommandResult { exit_code: 2, stderr: "listings: \"x\": no such file or folder\n" }
+    expect run_command("run -", input: "show\nwait\n")
+      == CommandResult { exit_code: 2, stderr: "listings: line 2: expected: wait SPAN\n" }
+  })
+}

@@ -1,15 +1,18 @@
 // listings run FILE
+// listings generate
 //
 // Exits with 1 if a withdrawn listing reappeared, and with 2 if the scenario can't be read.
 import cli
 import io
 import system
+import ./generator
 import ./parser
 import ./report
 
 // Simulates adoption listings on mirrors with skewed clocks, crashes and replayed messages.
 type Command =
   | run(file: cli.FileOrDash, RunOptions)  // run a scenario, or - for standard input
+  | generate(generator.Options)            // print a random scenario
 
 data RunOptions {
   quiet: Bool,  // print only what the nodes hold, and any reappearances
@@ -22,6 +25,10 @@ fn main() -> u8 {
   command = cli.read<Command>("listings") catch e { return cli.report(e) }
   match command {
     :run(file, options) => run(file, options)
+    :generate(options) => {
+      Console.print(generator.generate(options))
+      0
+    }
   }
 }
 

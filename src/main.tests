@@ -86,3 +86,13 @@ test "a scenario that can't be read exits with 2, before any of it runs" with sc
       == CommandResult { exit_code: 2, stderr: "listings: line 2: expected: wait SPAN\n" }
   })
 }
+
+test "a generated scenario depends on its seed, and runs" with scenarios {
+  with_scenario("", () => {
+    text = run_command("generate --seed 7 --days 5").stdout
+    expect run_command("generate --seed 7 --days 5").stdout == text
+    expect run_command("generate --seed 8 --days 5").stdout != text
+    expect run_command("run -", input: text).stdout.ends_with("No withdrawn listing reappeared.\n")
+    expect run_command("generate --nodes 1").exit_code == 2
+  })
+}

@@ -1,0 +1,21 @@
+#!/bin/sh
+# Runs large scenarios through the built program.
+set -e
+
+# The largest that the generator writes.
+"$PROGRAM" generate --nodes 1000 --days 100000 > long.txt
+"$PROGRAM" run long.txt --quiet > out
+test "$(tail -n 1 out)" = "No withdrawn listing reappeared."
+
+# 20,000 listings at once on a ring of ten nodes. Half are adopted, and then all expire.
+awk 'BEGIN {
+  for (i = 0; i < 10; i++) print "nodes n" i
+  for (i = 0; i < 10; i++) print "link n" i, "n" (i + 1) % 10, "1m"
+  for (i = 0; i < 20000; i++) print "post n" i % 10, "pet" i "\nwait 1s"
+  print "wait 1h"
+  for (i = 0; i < 10000; i++) print "adopt n0 pet" i
+  print "wait 1h\nshow\nwait 15d"
+}' | "$PROGRAM" run - --quiet > out
+test "$(grep -c '  visible ' out)" = 100000
+test "$(grep -c '  withdrawn ' out)" = 100000
+test "$(grep -c '^  nothing$' out)" = 10

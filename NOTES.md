@@ -19,3 +19,19 @@
 4. No site shows a listing once its own clock has reached the expiry.
 5. Every withdrawal can be forgotten, at a time that the site works out for itself.
 6. A live listing that reaches a site is shown there, unless it was withdrawn.
+
+## Other rules
+- A renewal has to move the expiry later.
+- A node refuses a listing that expires more than the longest lifetime plus twice the clock error
+  ahead of its own clock.
+- A poster never takes its own listing back from the network.
+- An expired listing is kept, hidden, for twice the clock error, and can still be withdrawn. If it
+  wasn't withdrawn, it shows again when the clock goes back to before its expiry.
+- A poster that has already forgotten a listing can't confirm a withdrawal of it. So a late or
+  replayed unconfirmed withdrawal is remembered again, until its own deadline.
+- Nodes pass news to their linked peers at once, and exchange all their records on a link or a
+  restart. They pass on neither expired listings nor withdrawals that are due to be forgotten.
+- A step that a node refuses is an event in the report, and the scenario goes on.
+- Crashing a node that's down, or cutting a link that isn't there, does nothing. Restarting a node
+  that's up just makes it catch up.
+- The report leaves out a peer's message that says only what the node knew already.

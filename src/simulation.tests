@@ -1,3 +1,4 @@
+import ./records { Status }
 import ./times { day, hour }
 
 const policy = Policy { lifetime: 14 * day, renewals: 2, clock_error: hour }
@@ -83,4 +84,47 @@ test "a listing that a clock has jumped back into expires a second time" {
   events = simulation.run_all([:wait(14 * day), :clock(2, -hour), :wait(day)])
   expect events.filter(event => event.at == 2).map(event => event.what)
     is [:expired(_), :unexpired(_), :expired(_), :forgot(_)]
+}
+
+test "a replay delivers the kinds of message that it names, oldest first" {
+  (which, expected) = each<(Replayed, List<Status>)>(
+    (:everything, [:listed, :listed, :reported, :confirmed]),
+    (:listings, [:listed, :listed]),
+    (:withdrawals, [:reported, :confirmed]),
+  )
+  var simulation = chain()
+  _ = simulation.run_all([
+    :act(0, :post("Mochi", day)),
+    :cut(1, 2),
+    :wait(hour),
+    :act(0, :renew("Biscuit", 14 * day)),
+    :act(1, :adopt("Biscuit")),
+  ])
+
+  var replayed = List<Status>()
+  for event in simulation.run(:replay(2, "Biscuit", which)) {
+    :received(record, none, _) = event.what else continue
+    expect event.at == 2 and record.listing.id == biscuit
+    replayed.push(record.status)
+  }
+
+  expect replayed == expected
+  expect simulation.showing_biscuit() == if which is :listings { [2] } else { [] }
+}
+
+test "a node whose clock went back while it was down shows the listing again on restart" {
+  var simulation = chain()
+  _ = simulation.run_all([:wait(14 * day), :crash(2)])
+  expect simulation.run(:clock(2, -hour)).is_empty()
+  expect simulation.run(:restart(2)).map(event => event.what) is [:unexpired(_), :received(_, _, _)]
+
+  events = simulation.run(:wait(day))
+  expect when_and_where(events, what => what is :expired(_)) == [(14 * day + hour, 2)]
+}
+
+test "a node that slept through its deadlines meets them on restart" {
+  var simulation = chain()
+  events = simulation.run_all([:crash(2), :wait(20 * day), :restart(2)])
+  expect events.filter(event => event.at == 2).map(event => event.what) is [:expired(_), :forgot(_)]
+  expect when_and_where(events, what => what is :forgot(_)).last() == (20 * day, 2)
 }

@@ -1,7 +1,7 @@
 // All the nodes together, with what only an observer knows: the true time, each clock's error, and
 // who has heard of which withdrawal. Any record that a node ever made can be delivered to any node,
 // at any time and any number of times, so this covers whatever a network might do.
-import ./node { Node, Receipt }
+import ./node { Node, Receipt, is_fair_renewal }
 import ./records { ListingId, NodeId, Policy, Record }
 import ./times { Span, Time, max_span }
 
@@ -132,6 +132,14 @@ pub fn Cluster.set_skew(edit self, at: NodeId, skew: Skew) {
 }
 
 pub fn Cluster.post(edit self, at: NodeId, animal: Str, lifetime: Span) -> Record {
+  claim succeeds == (0 < lifetime <= @policy.lifetime)
+
+  // It's the poster's own clock that counts.
+  claim if succeeds {
+    result.listing.expires == @now + @sites[at].skew + lifetime
+      and @sites[at].node.shows(result.listing.id, @clock(at))
+  }
+
   // Posting can't be used to renew.
   claim every record in @issued {
     (old @issued).has(record)
@@ -146,6 +154,12 @@ pub fn Cluster.post(edit self, at: NodeId, animal: Str, lifetime: Span) -> Recor
 }
 
 pub fn Cluster.renew(edit self, at: NodeId, id: ListingId, lifetime: Span) -> Record {
+  claim succeeds == is_fair_renewal(old @sites[at].node, id, lifetime, @now + @sites[at].skew)
+  claim if succeeds {
+    result.listing.expires == @now + @sites[at].skew + lifetime
+      and @sites[at].node.records.get(id) == result
+  }
+
   // Only its poster makes a new version of a listing.
   claim every record in @issued { (old @issued).has(record) or record.listing.id.poster == at }
 
@@ -156,6 +170,7 @@ pub fn Cluster.renew(edit self, at: NodeId, id: ListingId, lifetime: Span) -> Re
 }
 
 pub fn Cluster.withdraw(edit self, at: NodeId, id: ListingId) -> Record {
+  claim succeeds == (old @sites[at].node.records.get(id) is some(held) and held.status is :listed)
   claim if succeeds { @sites[at].heard_withdrawn.has(id) }
 
   record = @sites[at].node.withdraw(id)

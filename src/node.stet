@@ -34,6 +34,24 @@ pub table Ignored | reason: Str {
 
 pub type Receipt = stored(Record) | ignored(Ignored)
 
+// Whether a node has to accept a renewal: it's the poster, the listing is live and has a renewal
+// left, and the span is within the longest lifetime and moves the expiry later.
+pub spec fn is_fair_renewal(node: Node, id: ListingId, lifetime: Int, clock: Int) -> Bool {
+  id.poster == node.id
+    and lifetime <= node.policy.lifetime
+    and node.records.get(id) is some(held)
+    and held.status is :listed
+    and held.listing.renewals < node.policy.renewals
+    and clock < held.listing.expires < clock + lifetime
+}
+
+// Whether a step has left every other listing's record as it was.
+spec fn differs_only_at(before: Node, after: Node, id: ListingId) -> Bool {
+  every other: ListingId {
+    other == id or after.records.get(other) == before.records.get(other)
+  }
+}
+
 pub fn Node.new(id: NodeId, policy: Policy) -> Node { Node { id, policy } }
 
 pub fn Node.shows(self, id: ListingId, clock: Time) -> Bool {
@@ -44,6 +62,22 @@ pub fn Node.shows(self, id: ListingId, clock: Time) -> Bool {
 }
 
 pub fn Node.post(edit self, animal: Str, lifetime: Span, clock: Time) -> Record {
+  claim succeeds == (0 < lifetime <= @policy.lifetime)
+  claim if fails { identical(self, old self) }
+
+  // The listing lasts for just the span that was asked for, and has all its renewals left.
+  claim if succeeds {
+    result.status is :listed
+      and result.listing.id == ListingId { poster: @id, serial: old @next_serial }
+      and result.listing.animal == animal
+      and result.listing.renewals == 0
+      and result.listing.expires == clock + lifetime
+  }
+
+  claim if succeeds {
+    @records.get(result.listing.id) == result and differs_only_at(old self, self, result.listing.id)
+  }
+
   expires = @expiry_after(lifetime, clock)
   id = ListingId { poster: @id, serial: @next_serial }
   @next_serial += 1
@@ -51,6 +85,23 @@ pub fn Node.post(edit self, animal: Str, lifetime: Span, clock: Time) -> Record 
 }
 
 pub fn Node.renew(edit self, id: ListingId, lifetime: Span, clock: Time) -> Record {
+  claim succeeds == is_fair_renewal(old self, id, lifetime, clock)
+  claim if fails { identical(self, old self) }
+
+  // The span counts from now and not from the old expiry, and one renewal is used up.
+  claim if succeeds {
+    old @records.get(id) is some(held)
+      and result.status is :listed
+      and result.listing.id == id
+      and result.listing.animal == held.listing.animal
+      and result.listing.renewals == held.listing.renewals + 1
+      and result.listing.expires == clock + lifetime
+  }
+
+  claim if succeeds {
+    @records.get(id) == result and differs_only_at(old self, self, id)
+  }
+
   if id.poster != @id { fail Refusal.not_poster }
   current = @open_listing(id)
   if clock >= current.expires { fail Refusal.expired }
@@ -67,6 +118,20 @@ pub fn Node.renew(edit self, id: ListingId, lifetime: Span, clock: Time) -> Reco
 // Records an adoption. It works on a listing that has just expired too, since a node with a slower
 // clock may still be showing it.
 pub fn Node.withdraw(edit self, id: ListingId) -> Record {
+  claim succeeds == (old @records.get(id) is some(held) and held.status is :listed)
+  claim if fails { identical(self, old self) }
+
+  // Only the poster can say that a version is the last.
+  claim if succeeds {
+    old @records.get(id) is some(held)
+      and result.listing == held.listing
+      and result.status == (if id.poster == @id { :confirmed } else { :reported })
+  }
+
+  claim if succeeds {
+    @records.get(id) == result and differs_only_at(old self, self, id)
+  }
+
   listing = @open_listing(id)
   @store(Record { listing, status: if id.poster == @id { :confirmed } else { :reported } })
 }

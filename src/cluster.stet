@@ -2,7 +2,7 @@
 // who has heard of which withdrawal. Any record that a node ever made can be delivered to any node,
 // at any time and any number of times, so this covers whatever a network might do.
 import ./node { Node, Receipt, is_fair_renewal }
-import ./records { ListingId, NodeId, Policy, Record }
+import ./records { ListingId, NodeId, Policy, Record, deadline }
 import ./times { Span, Time, max_span }
 
 // How far a clock is ahead of the true time.
@@ -192,6 +192,11 @@ pub fn Cluster.deliver(edit self, at: NodeId, message: Record) -> Receipt {
 }
 
 pub fn Cluster.forget_if_due(edit self, at: NodeId, id: ListingId) -> Bool {
+  claim result
+    == (old @sites[at].node.records.get(id) is some(held)
+      and @now + @sites[at].skew >= deadline(@policy, held))
+  claim if result { not @sites[at].node.records.has(id) }
+
   clock = @clock(at)
   @sites[at].node.forget_if_due(id, clock)
 }

@@ -1,6 +1,6 @@
 // The rules that each node follows. A node never sees the true time, only its own clock, which the
 // caller passes in. The caller has to save the node after each change, before it sends anything.
-import ./records { Listing, ListingId, NodeId, Policy, Record }
+import ./records { Listing, ListingId, NodeId, Policy, Record, deadline }
 import ./times { Span, Time }
 
 pub type Node {
@@ -151,6 +151,39 @@ pub fn Node.receive(edit self, message: Record, clock: Time) -> Receipt {
     @shows(id, clock) and @records.get(id) == message
   }
 
+  // A withdrawal takes a listing down, however late it comes and whatever the clock says.
+  claim if message.status is not :listed and held is some(record) and record.status is :listed {
+    @records.get(id) is some(kept) and kept.status is not :listed
+  }
+
+  // One that has overtaken its listing is remembered too, unless it's already due to be forgotten.
+  claim if message.status is not :listed and held is none {
+    @records.get(id) == (if clock < deadline(@policy, message) { message } else { none })
+  }
+
+  // A poster answers a withdrawal with its own last version, which replaces any unconfirmed one.
+  claim if message.status is not :listed
+      and id.poster == @id
+      and held is some(own)
+      and own.status is :listed {
+    @records.get(id) == Record { listing: own.listing, status: :confirmed }
+  }
+
+  claim if message.status is :confirmed and held is some(record) and record.status is :reported {
+    @records.get(id) == message
+  }
+
+  // A listing is passed along just as it came, and never displaces a withdrawal.
+  claim if message.status is :listed and result is :stored(record) {
+    record == message and not (held is some(earlier) and earlier.status is not :listed)
+  }
+
+  // The receipt is true, and other listings are left alone.
+  claim match result {
+    :stored(record) => @records.get(id) == record and differs_only_at(old self, self, id)
+    :ignored(_) => identical(self, old self)
+  }
+
   if @objection(message, clock) is some(reason) { return :ignored(reason) }
 
   // Once the poster hears of an adoption it stops renewing, and by saying which version was its
@@ -167,15 +200,11 @@ pub fn Node.receive(edit self, message: Record, clock: Time) -> Receipt {
 // Drops a listing's record if its time has come, and returns whether it did. It's safe to call this
 // late, or never.
 pub fn Node.forget_if_due(edit self, id: ListingId, clock: Time) -> Bool {
-  claim if old @records.get(id) is some(held) {
-    spec renewals_left = if held.status is :reported {
-      @policy.renewals - held.listing.renewals
-    } else {
-      0
-    }
-
-    spec due = held.listing.expires + renewals_left * @policy.lifetime + 2 * @policy.clock_error
-    result == (clock >= due) and result == not @records.has(id)
+  claim result == (old @records.get(id) is some(held) and clock >= deadline(@policy, held))
+  claim if result {
+    not @records.has(id) and differs_only_at(old self, self, id)
+  } else {
+    identical(self, old self)
   }
 
   record = @records.get(id) else return false
@@ -186,6 +215,10 @@ pub fn Node.forget_if_due(edit self, id: ListingId, clock: Time) -> Bool {
 
 // Whether a record is still worth passing along.
 pub fn Node.would_share(self, record: Record, clock: Time) -> Bool {
+  claim result
+    == (clock
+      < if record.status is :listed { record.listing.expires } else { deadline(@policy, record) })
+
   if record.is_withdrawal() { clock < @policy.forget_at(record) } else { record.is_visible(clock) }
 }
 

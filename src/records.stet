@@ -52,10 +52,23 @@ pub fn Policy.expiry_if_renewed(self, listing: Listing) -> Time {
 // The reading of its own clock at which a node may forget the record. By then no good clock can
 // ever again read a time at which a version that the record speaks for is live.
 pub fn Policy.forget_at(self, record: Record) -> Time {
+  claim result == deadline(self, record)
+
   last_expiry = match record.status {
     :listed | :confirmed => record.listing.expires
     :reported => @expiry_if_renewed(record.listing)
   }
 
   last_expiry + @clock_spread()
+}
+
+// The table in README.md, written apart from the code that it checks.
+pub spec fn deadline(policy: Policy, record: Record) -> Int {
+  renewals_left = if record.status is :reported {
+    policy.renewals - record.listing.renewals
+  } else {
+    0
+  }
+
+  record.listing.expires + renewals_left * policy.lifetime + 2 * policy.clock_error
 }

@@ -21,6 +21,7 @@ pub type Cluster {
   pub readonly now: Time = 0,
   pub readonly sites: List<Site>,
   issued: Set<Record> = Set(),  // every record that any node has made
+  adopted: ProofOnly<SpecSet<ListingId>> = proof_only(SpecSet<ListingId>()),
 }
   // A node whose clock has been good never shows a listing whose withdrawal it has heard of.
   claim every site in @sites {
@@ -40,6 +41,16 @@ pub type Cluster {
   claim every site in @sites {
     every _, held in site.node.records { @issued.has(held) }
   }
+
+  // Nobody holds or hears of a withdrawal unless an adoption was recorded, which only `withdraw`
+  // does.
+  claim every record in @issued {
+    if record.status is not :listed { @adopted.has(record.listing.id) }
+  }
+  claim every site in @sites {
+    every id in site.heard_withdrawn { @adopted.has(id) }
+  }
+  claim every method except [withdraw] { @adopted == old @adopted }
 
   // The observer keeps its notes, and only `set_skew` can make it distrust a clock.
   claim every method {
@@ -102,6 +113,7 @@ spec fn last_expiry(policy: Policy, record: Record) -> Int {
 
 pub fn Cluster.new(policy: Policy, size: Size) -> Cluster {
   claim every site in result.sites { site.has_kept_time }
+  claim every id: ListingId { not result.adopted.has(id) }
 
   Cluster { policy, sites: List.filled_by(size, id => Site { node: Node(id, policy) }) }
 }
@@ -172,10 +184,12 @@ pub fn Cluster.renew(edit self, at: NodeId, id: ListingId, lifetime: Span) -> Re
 pub fn Cluster.withdraw(edit self, at: NodeId, id: ListingId) -> Record {
   claim succeeds == (old @sites[at].node.records.get(id) is some(held) and held.status is :listed)
   claim if succeeds { @sites[at].heard_withdrawn.has(id) }
+  claim @adopted == if succeeds { (old @adopted).with_key(id) } else { old @adopted }
 
   record = @sites[at].node.withdraw(id)
   @issued.add(record)
   @sites[at].heard_withdrawn.add(id)
+  @adopted = proof_only(@adopted.with_key(id))
   record
 }
 

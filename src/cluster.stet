@@ -1,8 +1,8 @@
 // All the nodes together, with what only an observer knows: the true time, each clock's error, and
-// who has heard of which withdrawal. Any record that a node ever made can be delivered to any node,
-// at any time and any number of times, so this covers whatever a network might do.
+// who has heard what. Any record that a node ever made can be delivered to any node, at any time
+// and any number of times, so this covers whatever a network might do.
 import ./node { Node, Receipt, is_fair_renewal }
-import ./records { ListingId, NodeId, Policy, Record, deadline }
+import ./records { Listing, ListingId, NodeId, Policy, Record, deadline }
 import ./times { Span, Time, max_span }
 
 // How far a clock is ahead of the true time.
@@ -14,6 +14,9 @@ pub data Site {
   skew: Skew = 0,
   has_kept_time: Bool = true,  // Its clock has always been within the policy's error.
   heard_withdrawn: Set<ListingId> = Set(),
+
+  // Every version that it made, or that reached it before its clock said that it had expired.
+  seen_live: ProofOnly<SpecSet<Listing>> = proof_only(SpecSet<Listing>()),
 }
 
 pub type Cluster {
@@ -32,6 +35,32 @@ pub type Cluster {
     }
   }
 
+  // A live listing that has reached a node is shown there until it expires or the node hears of its
+  // withdrawal, if that node's clock and the poster's have been good.
+  claim every site in @sites {
+    every listing in site.seen_live.keys() {
+      if site.has_kept_time
+          and listing.id.poster < @sites.size
+          and @sites[listing.id.poster].has_kept_time
+          and @now + site.skew < listing.expires
+          and not site.heard_withdrawn.has(listing.id) {
+        holds_until(site.node, listing.id, listing.expires)
+      }
+    }
+  }
+
+  // Whatever the clocks do, nothing but its withdrawal takes down a live listing or shortens it.
+  claim every method {
+    every at, site in old @sites {
+      every id, held in site.node.records {
+        if held.status is :listed and old @now + site.skew < held.listing.expires {
+          @sites[at].heard_withdrawn.has(id)
+            or holds_until(@sites[at].node, id, held.listing.expires)
+        }
+      }
+    }
+  }
+
   // Only a post or a renewal makes a new version of a listing, and nodes hold no other versions.
   claim every method except [post, renew] {
     every record in @issued {
@@ -42,8 +71,7 @@ pub type Cluster {
     every _, held in site.node.records { @issued.has(held) }
   }
 
-  // Nobody holds or hears of a withdrawal unless an adoption was recorded, which only `withdraw`
-  // does.
+  // A withdrawal only ever comes from an adoption, and only `withdraw` records one.
   claim every record in @issued {
     if record.status is not :listed { @adopted.has(record.listing.id) }
   }
@@ -61,8 +89,13 @@ pub type Cluster {
   claim every method except [set_skew] {
     every at, site in old @sites { @sites[at].has_kept_time == site.has_kept_time }
   }
+  claim every method {
+    every at, site in old @sites {
+      every listing in site.seen_live.keys() { @sites[at].seen_live.has(listing) }
+    }
+  }
 
-  // The rest says why the first claim goes on holding.
+  // The rest says why the first two claims go on holding.
   claim every at, site in @sites { site.node.id == at and site.node.policy == @policy }
   claim every site in @sites {
     if site.has_kept_time { -@policy.clock_error <= site.skew <= @policy.clock_error }
@@ -73,12 +106,19 @@ pub type Cluster {
     record.listing.id.poster < @sites.size
       and record.listing.id.serial < @sites[record.listing.id.poster].node.next_serial
   }
+  claim every site in @sites {
+    every listing in site.seen_live.keys() {
+      listing.id.poster < @sites.size
+        and listing.id.serial < @sites[listing.id.poster].node.next_serial
+    }
+  }
 
   // While a poster holds its listing, it holds the newest version.
   claim every record in @issued {
     if @sites[record.listing.id.poster].node.records.get(record.listing.id) is some(own)
         and own.status is :listed {
       record.status is not :confirmed
+        and record.listing.renewals <= own.listing.renewals
         and record.listing.expires <= own.listing.expires
         and last_expiry(@policy, own) <= last_expiry(@policy, record)
     }
@@ -104,6 +144,48 @@ pub type Cluster {
       }
     }
   }
+
+  // A later version never expires sooner.
+  claim every record in @issued {
+    every other in @issued {
+      if other.listing.id == record.listing.id
+          and other.listing.renewals <= record.listing.renewals {
+        other.listing.expires <= record.listing.expires
+      }
+    }
+  }
+
+  // A poster has seen each version, and with a good clock, made none that lasts too long.
+  claim every record in @issued {
+    spec poster = @sites[record.listing.id.poster]
+    poster.seen_live.has(record.listing)
+      and if poster.has_kept_time {
+        record.listing.expires <= @now + @policy.clock_error + @policy.lifetime
+      }
+  }
+
+  // A node holds a withdrawal only if it has heard of it.
+  claim every site in @sites {
+    every id, held in site.node.records { held.status is :listed or site.heard_withdrawn.has(id) }
+  }
+
+  // A good clock lets go of a listing only when it has expired on all good clocks.
+  claim every site in @sites {
+    every listing in site.seen_live.keys() {
+      if site.has_kept_time
+          and listing.id.poster < @sites.size
+          and @sites[listing.id.poster].has_kept_time {
+        site.heard_withdrawn.has(listing.id)
+          or holds_until(site.node, listing.id, listing.expires)
+          or listing.expires + @policy.clock_error <= @now
+      }
+    }
+  }
+
+// Whether a node holds a version of the listing that it will show until its clock reads `expiry`.
+spec fn holds_until(node: Node, id: ListingId, expiry: Int) -> Bool {
+  node.records.get(id) is some(held) and held.status is :listed and held.listing.expires >= expiry
+}
 
 // The latest that any version of a record's listing can expire, including those not yet made.
 spec fn last_expiry(policy: Policy, record: Record) -> Int {
@@ -162,6 +244,7 @@ pub fn Cluster.post(edit self, at: NodeId, animal: Str, lifetime: Span) -> Recor
   clock = @clock(at)
   record = @sites[at].node.post(animal, lifetime, clock)
   @issued.add(record)
+  @sites[at].seen_live = proof_only(@sites[at].seen_live.with_key(record.listing))
   record
 }
 
@@ -178,6 +261,7 @@ pub fn Cluster.renew(edit self, at: NodeId, id: ListingId, lifetime: Span) -> Re
   clock = @clock(at)
   record = @sites[at].node.renew(id, lifetime, clock)
   @issued.add(record)
+  @sites[at].seen_live = proof_only(@sites[at].seen_live.with_key(record.listing))
   record
 }
 
@@ -197,11 +281,18 @@ pub fn Cluster.deliver(edit self, at: NodeId, message: Record) -> Receipt {
   require @issued.has(message)  // The network doesn't forge messages.
 
   claim if message.status is not :listed { @sites[at].heard_withdrawn.has(message.listing.id) }
+  claim if message.status is :listed and @now + @sites[at].skew < message.listing.expires {
+    @sites[at].seen_live.has(message.listing)
+  }
 
   clock = @clock(at)
   receipt = @sites[at].node.receive(message, clock)
   if receipt is :stored(record) { @issued.add(record) }
   if message.is_withdrawal() { @sites[at].heard_withdrawn.add(message.listing.id) }
+  if message.is_visible(clock) {
+    @sites[at].seen_live = proof_only(@sites[at].seen_live.with_key(message.listing))
+  }
+
   receipt
 }
 

@@ -58,3 +58,24 @@ test "a clock that was once too far off is never trusted again" {
   cluster.set_skew(0, 0)
   expect not cluster.sites[0].has_kept_time
 }
+
+test "a live listing is turned away if its poster's clock is too fast to be good" {
+  var cluster = Cluster(policy, 2)
+  excess = each(0, 1)
+  cluster.set_skew(0, 1 + excess)
+  cluster.set_skew(1, -1)
+  listed = cluster.post(0, "Biscuit", 4)
+  _ = cluster.deliver(1, listed)
+  expect cluster.sites[1].node.shows(biscuit, cluster.clock(1)) == (excess == 0)
+}
+
+test "a live listing is lost if a clock jumps further ahead than a good one could" {
+  var cluster = Cluster(policy, 1)
+  excess = each(0, 1)
+  _ = cluster.post(0, "Biscuit", 4)
+  cluster.advance_to(4)
+  cluster.set_skew(0, 1 + excess)
+  _ = cluster.forget_if_due(0, biscuit)
+  cluster.set_skew(0, -1)
+  expect cluster.sites[0].node.shows(biscuit, cluster.clock(0)) == (excess == 0)
+}

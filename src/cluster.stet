@@ -61,6 +61,16 @@ pub type Cluster {
     }
   }
 
+  // Renewals run out, and each adds at most one lifetime to what the post asked for.
+  claim every record in @issued { record.listing.renewals <= @policy.renewals }
+  claim every first in @issued {
+    every record in @issued {
+      if record.listing.id == first.listing.id and first.listing.renewals == 0 {
+        record.listing.expires <= first.listing.expires + record.listing.renewals * @policy.lifetime
+      }
+    }
+  }
+
   // Only a post or a renewal makes a new version of a listing, and nodes hold no other versions.
   claim every method except [post, renew] {
     every record in @issued {
@@ -81,6 +91,9 @@ pub type Cluster {
   claim every method except [withdraw] { @adopted == old @adopted }
 
   // The observer keeps its notes, and only `set_skew` can make it distrust a clock.
+  claim every method {
+    every record in old @issued { @issued.has(record) }
+  }
   claim every method {
     @sites.size == old @sites.size and every at, site in old @sites {
       every id in site.heard_withdrawn { @sites[at].heard_withdrawn.has(id) }
@@ -182,6 +195,18 @@ pub type Cluster {
     }
   }
 
+// Nothing has to be kept forever. However a listing is renewed, relayed or withdrawn, and whatever
+// the clocks do, its first version fixes a reading by which every node can forget it.
+pub proof fn nothing_is_kept_forever(cluster: Cluster, first: Record, at: NodeId) {
+  require cluster.issued.has(first), first.listing.renewals == 0, at < cluster.sites.size
+
+  spec policy = cluster.policy
+  claim if cluster.sites[at].node.records.get(first.listing.id) is some(held) {
+    deadline(policy, held)
+      <= first.listing.expires + policy.renewals * policy.lifetime + 2 * policy.clock_error
+  }
+}
+
 // Whether a node holds a version of the listing that it will show until its clock reads `expiry`.
 spec fn holds_until(node: Node, id: ListingId, expiry: Int) -> Bool {
   node.records.get(id) is some(held) and held.status is :listed and held.listing.expires >= expiry
@@ -233,6 +258,8 @@ pub fn Cluster.post(edit self, at: NodeId, animal: Str, lifetime: Span) -> Recor
     result.listing.expires == @now + @sites[at].skew + lifetime
       and @sites[at].node.shows(result.listing.id, @clock(at))
   }
+
+  claim if succeeds { @issued.has(result) and result.listing.renewals == 0 }
 
   // Posting can't be used to renew.
   claim every record in @issued {

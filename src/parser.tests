@@ -47,6 +47,33 @@ test "every kind of line is read" {
   ]
 }
 
+// The limits are for the nodes to enforce, so the parser mustn't adjust anything to fit them.
+test "any number is read as it was written, whatever the policy" (policy: Policy, span: Span) {
+  scenario = parse("""
+    lifetime {max(policy.lifetime, 1)}s
+    renewals {policy.renewals}
+    clock-error {policy.clock_error}s
+    nodes a b
+    post b Rex {span}s
+    renew a Rex {span}s
+    link a b {span}s
+    clock a {span}s
+    clock b +{span}s
+    clock b -{span}s
+    wait {span}s
+    """)
+  expect scenario.policy == Policy { ..policy, lifetime: max(policy.lifetime, 1) }
+  expect scenario.steps == [
+    :act(1, :post("Rex", span)),
+    :act(0, :renew("Rex", span)),
+    :link(0, 1, span),
+    :clock(0, span),
+    :clock(1, span),
+    :clock(1, -span),
+    :wait(span),
+  ]
+}
+
 // What's wrong with a line that follows two good ones.
 fn problem_with(line: Str) -> Text {
   _ = parse("nodes a b\npost a Rex\n{line}") catch e {
@@ -66,9 +93,16 @@ test "a mistake is reported with its line" {
   expect problem_with("nodes c a") == "there's already a node named a"
   expect problem_with("nodes \u{1b}[2J") == "a name can't have control characters"
   expect problem_with("link a a") == "a link needs two different nodes"
+  expect problem_with("cut a a") == "a link needs two different nodes"
   expect problem_with("renewals 5") == "renewals has to come before the first step"
+  expect problem_with("lifetime 1d") == "lifetime has to come before the first step"
+  expect problem_with("clock-error 1d") == "clock-error has to come before the first step"
   expect problem_with("wait -1d")
     == "expected a span such as 14d or 1h30m, up to 100000d, but found -1d"
+}
+
+test "a file from Windows is read, with its byte-order mark and line endings" {
+  expect parse("\u{feff}nodes a\r\ncrash a\r\n") == parse("nodes a\ncrash a\n")
 }
 
 test "a policy has to be in range" {

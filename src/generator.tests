@@ -38,6 +38,14 @@ fn has_reappearance(options: Options) -> Bool {
   not reported.is_empty()
 }
 
+test "a scenario posts one listing a day, and its clocks are good" (seed: Int, nodes: FewNodes) {
+  scenario = parser.parse(generate(Options { seed, nodes, days: 30 }))
+  expect scenario.steps.count(step => step is :act(_, :post(_, _))) == 30
+  for step in scenario.steps {
+    if step is :clock(_, skew) { expect skew.abs() <= scenario.policy.clock_error }
+  }
+}
+
 test "nothing reappears with good clocks" (seed: Int, nodes: FewNodes) {
   expect not has_reappearance(Options { seed, nodes })
 }

@@ -132,6 +132,73 @@ test "a step that breaks the rules is refused with its reason, and the run goes 
   })
 }
 
+test "a report lists animals by name, and hides old news unless it was replayed" with scenarios {
+  scenario = """
+    nodes shelter mirror
+    link shelter mirror
+    post shelter Tofu 1d
+    post shelter Rex 1d
+    renew shelter Rex 2d
+    restart mirror
+    replay mirror Tofu
+    cut shelter mirror
+    adopt mirror Rex
+    wait 1d
+    clock mirror -1s
+    show
+    """
+  expected = """
+    Listings last up to 14d, with up to 3 renewals. Clocks may be off by 1h.
+
+              0s  shelter  posts Tofu, to show until 1d
+              0s  mirror   gets Tofu's listing from shelter, to show until 1d
+              0s  shelter  posts Rex, to show until 1d
+              0s  mirror   gets Rex's listing from shelter, to show until 1d
+              0s  shelter  renews Rex, to show until 2d
+              0s  mirror   gets Rex's renewal 1 from shelter, to show until 2d
+              0s  mirror   ignores Tofu's listing from a replay: it knows that already
+              0s  mirror   withdraws Rex, to remember until 30d2h
+              1d  shelter  stops showing Tofu: it has expired
+              1d  mirror   stops showing Tofu: it has expired
+              1d  mirror   shows Tofu again: its clock went back
+    --- At 1d ---
+    shelter (clock 1d)
+      Rex   visible  until 2d
+      Tofu  expired  forget at 1d2h = expiry 1d + 2 x clock error 1h
+    mirror (clock 23h59m59s)
+      Rex   withdrawn  forget at 30d2h = expiry 2d + 2 renewals x 14d + 2 x clock error 1h
+      Tofu  visible    until 1d
+
+    No withdrawn listing reappeared.
+
+    """
+  with_scenario(scenario, () => {
+    expect run_command("run in") == CommandResult { stdout: expected }
+  })
+}
+
+test "a reappearance is reported once, against the node whose clock caused it" with scenarios {
+  scenario = """
+    nodes shelter mirror bystander
+    link shelter mirror
+    post shelter Rex 1d
+    cut shelter mirror
+    adopt mirror Rex
+    clock mirror +50d
+    clock mirror 0s
+    link shelter mirror
+    renew shelter Rex
+    """
+  with_scenario(scenario, () => {
+    output = run_command("run in")
+    expect output.exit_code == 1
+    expect output.stdout.count("SHOWS Rex AGAIN") == 1
+    expect output.stdout.ends_with(
+      "\n\nA withdrawn listing reappeared on mirror, whose clock broke its limit.\n"
+    )
+  })
+}
+
 test "a scenario that can't be read exits with 2, before any of it runs" with scenarios {
   with_scenario([0xff], () => {
     expect run_command("run in")

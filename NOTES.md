@@ -10,6 +10,9 @@
   anything is sent. A lost disk isn't simulated.
 - **Can a node lie?** No. Messages are lost, delayed, reordered and replayed, but never forged, and
   all nodes share one policy. A real network would need posters to sign their listings.
+- **Does rule 6 hold when a clock breaks its limit?** Not always. A site turns away a listing that
+  seems to last too long, and a clock that jumps far ahead makes it forget one that's still live.
+  The spec promises nothing for such clocks, so both stay.
 
 ## Rules that must always hold
 1. Once a site has heard that an animal was adopted, it never shows that listing again, even after
@@ -18,12 +21,18 @@
 3. Only the original poster can renew a listing.
 4. No site shows a listing once its own clock has reached the expiry.
 5. Every withdrawal can be forgotten, at a time that the site works out for itself.
-6. A live listing that reaches a site is shown there, unless it was withdrawn.
+6. A live listing that reaches a site is shown there, unless it was withdrawn, and stays shown until
+   it expires or is withdrawn.
+7. A withdrawal only ever comes from an adoption that someone recorded.
+8. A post, renewal or adoption that keeps to the rules is accepted. A post or a renewal expires at
+   the poster's clock plus the span asked for, which is at most the longest lifetime.
 
 ## Other rules
 - A renewal has to move the expiry later.
 - A node refuses a listing that expires more than the longest lifetime plus twice the clock error
   ahead of its own clock.
+- A listing that has expired when it arrives, by the node's own clock, isn't kept. So it doesn't
+  show if that clock then goes back, until it arrives again.
 - A poster never takes its own listing back from the network.
 - An expired listing is kept, hidden, for twice the clock error, and can still be withdrawn. If it
   wasn't withdrawn, it shows again when the clock goes back to before its expiry.
@@ -31,6 +40,8 @@
   replayed unconfirmed withdrawal is remembered again, until its own deadline.
 - Nodes pass news to their linked peers at once, and exchange all their records on a link or a
   restart. They pass on neither expired listings nor withdrawals that are due to be forgotten.
+- A node that's down does nothing as its clock moves. When it restarts, it hides, shows again or
+  forgets each record according to its clock, before it catches up.
 - A step that a node refuses is an event in the report, and the scenario goes on.
 - Crashing a node that's down, or cutting a link that isn't there, does nothing. Restarting a node
   that's up just makes it catch up.

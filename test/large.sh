@@ -19,3 +19,12 @@ awk 'BEGIN {
 test "$(grep -c '  visible ' out)" = 100000
 test "$(grep -c '  withdrawn ' out)" = 100000
 test "$(grep -c '^  nothing$' out)" = 10
+
+# 10,000 sites around a hub, each with its own delay and clock, so that few things coincide.
+awk 'BEGIN {
+  for (i = 0; i < 10000; i++) print "nodes n" i "\nclock n" i, (i * 37) % 7200 - 3600 "s"
+  for (i = 1; i < 10000; i++) print "link n0 n" i, (i * 53) % 3600 "s"
+  for (i = 0; i < 200; i++) print "post n" i, "pet" i "\nwait 3h"
+  print "wait 15d"
+}' | timeout 60 "$PROGRAM" run - --quiet > out
+test "$(grep -c '^  nothing$' out)" = 10000

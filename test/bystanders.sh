@@ -1,0 +1,33 @@
+#!/bin/sh
+# A step's time depends on what it touches, and not on what else is in the scenario. This takes
+# 50,000 rounds of every kind of step but `show`, amid a crowd that they don't concern. That needs a
+# few seconds, unless some step or event looks through the crowd, and then it needs minutes.
+set -e
+
+# Prints the events of the rounds, with the lines on standard input as the crowd.
+events_amid() {
+  {
+    printf '%s\n' 'lifetime 10000d' 'clock-error 2s' 'nodes lone poster mirror left right'
+    cat
+    awk 'BEGIN {
+      print "wait 1d\nlink poster mirror 1s"
+      for (i = 0; i < 50000; i++) {
+        print "post poster pet" i, "5s\nrenew poster pet" i, "10s\nwait 1s"
+        print "replay lone pet" i "\nadopt mirror pet" i "\npost lone pet" i "b 2s\nwait 2s"
+        print "clock lone +2s\nclock lone -2s\ncrash lone\nrestart lone"
+        print "link left right\ncrash left\nrestart left\ncut left right"
+      }
+      print "wait 1h"
+    }'
+  } > scenario.txt
+  timeout 30 "$PROGRAM" run scenario.txt > out
+  grep pet out | tr -s ' '
+}
+
+events_amid < /dev/null > alone
+test "$(grep -c " forgets pet" alone)" = 200000
+
+# 200,000 other nodes, each waiting for a listing of its own to expire.
+awk 'BEGIN { for (i = 0; i < 200000; i++) print "nodes " i "\npost " i, "other" i }' |
+  events_amid > crowded
+cmp alone crowded

@@ -1,4 +1,5 @@
 // Runs a scenario's steps on a cluster and a network, and says what happened.
+import sorted { SortedSet }
 import ./cluster { Cluster }
 import ./network { Network }
 import ./node { Receipt, Refusal }
@@ -29,6 +30,10 @@ pub type Simulation {
   pub readonly cluster: Cluster,
   network: Network,
   hosts: List<Host>,
+
+  // The true time of each running node's next timer. One that's out of date wakes it for nothing.
+  alarms: SortedSet<(Time, NodeId)> = SortedSet(),
+
   ids: Map<Text, ListingId> = Map(),  // by the animal's name
   events: List<Event> = [],
 }
@@ -167,12 +172,17 @@ fn Simulation.review(edit self, at: NodeId, id: ListingId) {
 
 fn Simulation.review_all(edit self, at: NodeId) {
   for id in @cluster.sites[at].node.records.keys() { @review(at, id) }
+  @run_timers(at)
 }
 
 // At any one time the timers go first, so that nodes forget as early as the rules let them.
 fn Simulation.run_until(edit self, end: Time) {
   loop {
-    for at in 0..@hosts.size { @run_timers(at) }
+    while @alarms.first() is some((time, at)) and time <= @cluster.now {
+      _ = @alarms.pop_first()
+      @run_timers(at)
+    }
+
     while @network.take_arrived(@cluster.now) is some(message) {
       @deliver(message.to, message.record, from: message.from)
     }
@@ -183,24 +193,25 @@ fn Simulation.run_until(edit self, end: Time) {
 }
 
 fn Simulation.next_stop(self, end: Time) -> Time {
-  var next = min(@network.next_arrival() else end, end)
-  for at, host in @hosts {
-    if host.is_up and host.timers.peek() is some(timer) {
-      next = min(next, timer.due - @cluster.sites[at].skew)
-    }
-  }
-
-  next
+  next = min(@network.next_arrival() else end, end)
+  if @alarms.first() is some((time, _)) { min(time, next) } else { next }
 }
 
 fn Simulation.set_timer(edit self, at: NodeId, id: ListingId, due: Time) {
   @hosts[at].timers.push(Timer { due, id }, is_due_first)
 }
 
+// Runs a node's timers that are due, and sets an alarm for the next. This has to follow any change
+// to its timers or its clock, and a restart.
 fn Simulation.run_timers(edit self, at: NodeId) {
-  while @is_up(at) and @hosts[at].timers.peek() is some(timer) and timer.due <= @cluster.clock(at) {
+  if not @is_up(at) { return }
+  while @hosts[at].timers.peek() is some(timer) and timer.due <= @cluster.clock(at) {
     @hosts[at].timers.pop(is_due_first)
     @review(at, timer.id)
+  }
+
+  if @hosts[at].timers.peek() is some(next) {
+    _ = @alarms.add((next.due - @cluster.sites[at].skew, at))
   }
 }
 

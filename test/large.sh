@@ -28,3 +28,15 @@ awk 'BEGIN {
   print "wait 15d"
 }' | timeout 60 "$PROGRAM" run - --quiet > out
 test "$(grep -c '^  nothing$' out)" = 10000
+
+# 20,000 listings on a ring of ten nodes, whose clocks wander by seconds every ten minutes.
+awk 'BEGIN {
+  for (i = 0; i < 10; i++) print "nodes n" i
+  for (i = 0; i < 10; i++) print "link n" i, "n" (i + 1) % 10, "1m"
+  for (i = 0; i < 20000; i++) print "post n" i % 10, "pet" i "\nwait 1s"
+  for (tick = 0; tick < 13 * 144; tick++) {
+    for (i = 0; i < 10; i++) print "clock n" i, (tick * 7 + i) % 60 "s"
+    print "wait 10m"
+  }
+}' | timeout 20 "$PROGRAM" run - --quiet > out
+test "$(grep -c '  visible ' out)" = 200000

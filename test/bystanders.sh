@@ -4,10 +4,10 @@
 # few seconds, unless some step or event looks through the crowd, and then it needs minutes.
 set -e
 
-# Prints the events of the rounds, with the lines on standard input as the crowd.
+# Prints the rounds' events, given a clock error, and the crowd's lines on standard input.
 events_amid() {
   {
-    printf '%s\n' 'lifetime 10000d' 'clock-error 2s' 'nodes lone poster mirror left right'
+    printf '%s\n' 'lifetime 10000d' "clock-error $1" 'nodes lone poster mirror left right'
     cat
     awk 'BEGIN {
       print "wait 1d\nlink poster mirror 1s"
@@ -24,10 +24,21 @@ events_amid() {
   grep pet out | tr -s ' '
 }
 
-events_amid < /dev/null > alone
+events_amid 2s < /dev/null > alone
 test "$(grep -c " forgets pet" alone)" = 200000
 
 # 200,000 other nodes, each waiting for a listing of its own to expire.
 awk 'BEGIN { for (i = 0; i < 200000; i++) print "nodes " i "\npost " i, "other" i }' |
-  events_amid > crowded
+  events_amid 2s > crowded
+cmp alone crowded
+
+# 100,000 other records on the node whose clock moves and that restarts: live listings, withdrawals,
+# and expired listings that a wide clock error keeps it from forgetting.
+events_amid 100d < /dev/null > alone
+awk 'BEGIN {
+  for (i = 0; i < 100000; i++) {
+    print "post lone other" i, (i % 3 == 0 ? "1s" : "10000d")
+    if (i % 3 == 1) print "adopt lone other" i
+  }
+}' | events_amid 100d > crowded
 cmp alone crowded

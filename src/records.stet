@@ -17,6 +17,8 @@ pub type NodeId = Size
 // A poster never uses a serial number twice.
 pub data ListingId { poster: NodeId, serial: Int }
 
+pub ListingId is Ordered
+
 // One version of a listing. A renewal makes a new version with the same id.
 pub data Listing { id: ListingId, animal: Text, renewals: Renewals, expires: Time }
 

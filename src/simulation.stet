@@ -24,7 +24,12 @@ pub type Happening =
 type Timer { due: Time, id: ListingId }
 
 // The machine that a node runs on.
-type Host { is_up: Bool = true, timers: Heap<Timer> = Heap(), showing: Set<ListingId> = Set() }
+type Host {
+  is_up: Bool = true,
+  timers: Heap<Timer> = Heap(),
+  showing: Set<ListingId> = Set(),
+  hidden: SortedSet<(Time, ListingId)> = SortedSet(),  // expired listings, by their expiry
+}
 
 pub type Simulation {
   pub readonly cluster: Cluster,
@@ -60,7 +65,7 @@ pub fn Simulation.run(edit self, step: Step) -> List<Event> {
     :cut(a, b) => @network.cut(a, b)
     :clock(at, skew) => {
       @cluster.set_skew(at, skew)
-      if @is_up(at) { @review_all(at) }
+      @follow_clock(at)
     }
     :crash(at) => @hosts[at].is_up = false
     :restart(at) => @restart(at)
@@ -93,7 +98,7 @@ fn Simulation.id_of(self, animal: Str) -> ListingId { @ids.get(animal) else fail
 
 fn Simulation.restart(edit self, at: NodeId) {
   @hosts[at].is_up = true
-  @review_all(at)
+  @follow_clock(at)
   for peer in @network.peers(at) { @exchange_records(at, peer) }
 }
 
@@ -161,17 +166,30 @@ fn Simulation.display(edit self, at: NodeId, listing: Listing) {
 fn Simulation.review(edit self, at: NodeId, id: ListingId) {
   record = @cluster.sites[at].node.records.get(id) else return  // An old timer can outlive it.
   if not @cluster.sites[at].node.shows(id, @cluster.clock(at)) {
-    if @hosts[at].showing.swap_remove(id) { @log(at, :expired(record.listing)) }
+    if @hosts[at].showing.swap_remove(id) {
+      _ = @hosts[at].hidden.add((record.listing.expires, id))
+      @log(at, :expired(record.listing))
+    }
   } else if not @hosts[at].showing.has(id) {
     @log(at, :unexpired(record.listing))
     @display(at, record.listing)
   }
 
-  if @cluster.forget_if_due(at, id) { @log(at, :forgot(record)) }
+  if @cluster.forget_if_due(at, id) {
+    _ = @hosts[at].hidden.remove((record.listing.expires, id))
+    @log(at, :forgot(record))
+  }
 }
 
-fn Simulation.review_all(edit self, at: NodeId) {
-  for id in @cluster.sites[at].node.records.keys() { @review(at, id) }
+// Brings a node up to date with a clock that may have jumped either way. A jump back can only undo
+// an expiry, and the timers cover a jump ahead.
+fn Simulation.follow_clock(edit self, at: NodeId) {
+  if not @is_up(at) { return }
+  while @hosts[at].hidden.last() is some((expiry, id)) and @cluster.clock(at) < expiry {
+    _ = @hosts[at].hidden.pop_last()
+    @review(at, id)
+  }
+
   @run_timers(at)
 }
 
@@ -215,9 +233,7 @@ fn Simulation.run_timers(edit self, at: NodeId) {
   }
 }
 
-fn is_due_first(a: Timer, b: Timer) -> Bool {
-  (a.due, a.id.poster, a.id.serial) < (b.due, b.id.poster, b.id.serial)
-}
+fn is_due_first(a: Timer, b: Timer) -> Bool { (a.due, a.id) < (b.due, b.id) }
 
 fn Simulation.log(edit self, at: NodeId, take what: Happening) {
   @events.push(Event { time: @cluster.now, at, what })

@@ -3,6 +3,11 @@
 ## Open questions
 - **Who may record an adoption?** The spec keeps only renewal for the poster. So any node that holds
   a listing may withdraw it, even while its poster is unreachable and goes on renewing.
+- **Should a site be able to record an adoption once its own copy is gone?** It's refused. So a site
+  that was cut off until its copy expired can get a renewal later, and show an animal that its own
+  staff know was adopted. It could instead remember the adoption for as long as any listing can last.
+- **Can an animal be posted twice?** Not under one name in a scenario, even if the first post was
+  refused. Under another name it's a new listing, which no earlier withdrawal covers.
 - **What are the renewal rules?** A listing can be renewed a fixed number of times, only before it
   expires, and for at most the longest lifetime from that moment. Without a fixed number, a
   withdrawal that the poster hasn't heard of could never be forgotten.
@@ -12,7 +17,8 @@
   all nodes share one policy. A real network would need posters to sign their listings.
 - **Does rule 6 hold when a clock breaks its limit?** Not always. A site turns away a listing that
   seems to last too long, and a clock that jumps far ahead makes it forget one that's still live.
-  The spec promises nothing for such clocks, so both stay.
+  A poster that forgets its own listing that way can no longer renew or withdraw it. The spec
+  promises nothing for such clocks, so these stay.
 
 ## Rules that must always hold
 1. Once a site has heard that an animal was adopted, it never shows that listing again, even after
@@ -45,4 +51,5 @@
 - A step that a node refuses is an event in the report, and the scenario goes on.
 - Crashing a node that's down, or cutting a link that isn't there, does nothing. Restarting a node
   that's up just makes it catch up.
+- Every node exists from the start of a scenario, wherever its `nodes` line is.
 - The report leaves out a peer's message that says only what the node knew already.

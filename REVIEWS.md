@@ -5,10 +5,10 @@
 Tried, on the built program: the largest settings, a million renewals, odd names and line endings,
 an empty scenario, a full disk, a folder and a pipe as input, and many nodes, listings and clock
 changes. A throwaway checker read the reports of 15,000 random scenarios, a third with broken clocks.
-It looked for reappearances, changed expiries, renewals by others, wrong exit codes and records that
-are never forgotten, and found none. Both bugs are about time.
+It looked for reappearances on good clocks, changed expiries, renewals by others, wrong exit codes
+and records that are never forgotten, and found none. Both bugs are about time.
 
-### Bugs
+### Bugs, both since fixed
 1. **Many sites take minutes.** Link 1,000 sites to a hub, give each its own delay and clock, and
    post 10,000 listings, one every 3h. That took 131 s. With 10,000 sites and 200 listings it took
    218 s, for a fifth of the deliveries. Each should take seconds: 100 sites get through 100,000

@@ -5,7 +5,8 @@
   a listing may withdraw it, even while its poster is unreachable and goes on renewing.
 - **Should a site be able to record an adoption once its own copy is gone?** It's refused. So a site
   that was cut off until its copy expired can get a renewal later, and show an animal that its own
-  staff know was adopted. It could instead remember the adoption for as long as any listing can last.
+  staff know was adopted. It could instead remember the adoption for as long as any listing can
+  last.
 - **Can an animal be posted twice?** Not under one name in a scenario, even if the first post was
   refused. Under another name it's a new listing, which no earlier withdrawal covers.
 - **What are the renewal rules?** A listing can be renewed a fixed number of times, only before it

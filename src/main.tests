@@ -219,3 +219,49 @@ test "a generated scenario depends on its seed, and runs" with scenarios {
     expect run_command("generate --nodes 1").exit_code == 2
   })
 }
+
+test "a site whose copy lapsed while it was cut off can still record an adoption" with scenarios {
+  scenario = """
+    nodes shelter partner
+    link shelter partner
+    post shelter Rex
+    cut shelter partner
+    wait 13d
+    renew shelter Rex
+    wait 7d
+    adopt partner Rex
+    show
+    wait 1d
+    link shelter partner
+    """
+  expected = """
+    Listings last up to 14d, with up to 3 renewals. Clocks may be off by 1h.
+
+              0s  shelter  posts Rex, to show until 14d
+              0s  partner  gets Rex's listing from shelter, to show until 14d
+             13d  shelter  renews Rex, to show until 27d
+             14d  partner  stops showing Rex: it has expired
+           14d2h  partner  forgets Rex's listing
+             20d  partner  notes Rex's adoption, to remember until 76d4h
+    --- At 20d ---
+    shelter (clock 20d)
+      Rex  visible  until 27d
+    partner (clock 20d)
+      Rex  noted  forget at 76d4h = clock 20d + lifetime 14d + 3 renewals x 14d + 4 x clock error 1h
+
+             21d  partner  withdraws Rex's renewal 1 from shelter, to remember until 55d2h
+             21d  shelter  confirms Rex's unconfirmed withdrawal from partner, to remember until 27d2h
+             21d  partner  gets Rex's withdrawal from shelter, to remember until 27d2h
+    --- At 21d ---
+    shelter (clock 21d)
+      Rex  withdrawn  forget at 27d2h = expiry 27d + 2 x clock error 1h
+    partner (clock 21d)
+      Rex  withdrawn  forget at 27d2h = expiry 27d + 2 x clock error 1h
+
+    No withdrawn listing reappeared.
+
+    """
+  with_scenario(scenario, () => {
+    expect run_command("run in") == CommandResult { stdout: expected }
+  })
+}

@@ -50,6 +50,22 @@ test "nothing reappears with good clocks" (seed: Int, nodes: FewNodes) {
   expect not has_reappearance(Options { seed, nodes })
 }
 
+// This goes by what the staff asked for, and not by what their site answered.
+test "with good clocks, a site never shows an animal once its staff say that it's adopted" (
+  seed: Int,
+  nodes: FewNodes,
+) {
+  scenario = parser.parse(generate(Options { seed, nodes }))
+  var simulation = Simulation(scenario.policy, nodes), adopted = Set<(NodeId, Text)>()
+  for step in scenario.steps {
+    if step is :act(at, :adopt(animal)) and simulation.is_up(at) { adopted.add((at, animal)) }
+    _ = simulation.run(step)
+    for at in 0..nodes {
+      for record in simulation.visible(at) { expect not adopted.has((at, record.listing.animal)) }
+    }
+  }
+}
+
 test "with broken clocks some listings reappear, and each is reported" {
   var found = 0
   for seed in 1..=20 {

@@ -1,14 +1,14 @@
 // All the nodes together, with what only an observer knows: the true time, each clock's error, and
 // who has heard what. Any record that a node ever made can be delivered to any node, at any time
 // and any number of times, so this covers whatever a network might do.
-import ./node { Node, Receipt, is_fair_renewal }
-import ./records { Listing, ListingId, NodeId, Policy, Record, deadline }
+import ./node { Entry, Node, Receipt, is_fair_adoption, is_fair_renewal }
+import ./records { Listing, ListingId, NodeId, Note, Policy, Record, deadline, note_deadline }
 import ./times { Span, Time, max_span }
 
 // How far a clock is ahead of the true time.
 pub type Skew = Int where -max_span <= it <= max_span
 
-// A node, and the observer's notes on it, which the node can't read.
+// A node, and what the observer knows about it, which the node can't read.
 pub data Site {
   node: Node,
   skew: Skew = 0,
@@ -81,16 +81,16 @@ pub type Cluster {
     every _, held in site.node.records { @issued.has(held) }
   }
 
-  // A withdrawal only ever comes from an adoption, and only `withdraw` records one.
+  // A withdrawal only ever comes from an adoption, and only `adopt` records one.
   claim every record in @issued {
     if record.status is not :listed { @adopted.has(record.listing.id) }
   }
   claim every site in @sites {
     every id in site.heard_withdrawn { @adopted.has(id) }
   }
-  claim every method except [withdraw] { @adopted == old @adopted }
+  claim every method except [adopt] { @adopted == old @adopted }
 
-  // The observer keeps its notes, and only `set_skew` can make it distrust a clock.
+  // The observer forgets nothing, and only `set_skew` can make it distrust a clock.
   claim every method {
     every record in old @issued { @issued.has(record) }
   }
@@ -292,16 +292,27 @@ pub fn Cluster.renew(edit self, at: NodeId, id: ListingId, lifetime: Span) -> Re
   record
 }
 
-pub fn Cluster.withdraw(edit self, at: NodeId, id: ListingId) -> Record {
-  claim succeeds == (old @sites[at].node.records.get(id) is some(held) and held.status is :listed)
-  claim if succeeds { @sites[at].heard_withdrawn.has(id) }
+pub fn Cluster.adopt(edit self, at: NodeId, id: ListingId, animal: Str) -> Entry {
+  // A note only outlasts a listing that has been posted already.
+  require id.poster < @sites.size, id.serial < @sites[id.poster].node.next_serial
+
+  claim succeeds == is_fair_adoption(old @sites[at].node, id)
+  claim if succeeds and (old @sites[at].node.records).has(id) { @sites[at].heard_withdrawn.has(id) }
+  claim if succeeds and not (old @sites[at].node.records).has(id) {
+    @sites[at].node.notes.get(id) is some(note) and note.made_at == @now + @sites[at].skew
+  }
+
   claim @adopted == if succeeds { (old @adopted).with_key(id) } else { old @adopted }
 
-  record = @sites[at].node.withdraw(id)
-  @issued.add(record)
-  @sites[at].heard_withdrawn.add(id)
+  clock = @clock(at)
+  entry = @sites[at].node.adopt(id, animal, clock)
+  if entry is :record(withdrawal) {
+    @issued.add(withdrawal)
+    @sites[at].heard_withdrawn.add(id)
+  }
+
   @adopted = proof_only(@adopted.with_key(id))
-  record
+  entry
 }
 
 pub fn Cluster.deliver(edit self, at: NodeId, message: Record) -> Receipt {
@@ -315,7 +326,10 @@ pub fn Cluster.deliver(edit self, at: NodeId, message: Record) -> Receipt {
   clock = @clock(at)
   receipt = @sites[at].node.receive(message, clock)
   if receipt is :stored(record) { @issued.add(record) }
-  if message.is_withdrawal() { @sites[at].heard_withdrawn.add(message.listing.id) }
+  if message.is_withdrawal() or (receipt is :stored(record) and record.is_withdrawal()) {
+    @sites[at].heard_withdrawn.add(message.listing.id)
+  }
+
   if message.is_visible(clock) {
     @sites[at].seen_live = proof_only(@sites[at].seen_live.with_key(message.listing))
   }
@@ -331,4 +345,14 @@ pub fn Cluster.forget_if_due(edit self, at: NodeId, id: ListingId) -> Bool {
 
   clock = @clock(at)
   @sites[at].node.forget_if_due(id, clock)
+}
+
+pub fn Cluster.forget_note_if_due(edit self, at: NodeId, id: ListingId) -> Note? {
+  claim (result is not none)
+    == (old @sites[at].node.notes.get(id) is some(note)
+      and @now + @sites[at].skew >= note_deadline(@policy, note))
+  claim if result is not none { not @sites[at].node.notes.has(id) }
+
+  clock = @clock(at)
+  @sites[at].node.forget_note_if_due(id, clock)
 }

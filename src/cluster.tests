@@ -16,13 +16,18 @@ fn comes_back(seed: Int, max_skew: Int) -> Bool {
       2 | 3 => cluster.set_skew(at, rng.between(-max_skew, max_skew))
       4 => sent.push(cluster.renew(0, biscuit, rng.between(1, 4))) catch _ { continue }
       5 => {
-        sent.push(cluster.withdraw(at, biscuit)) catch _ { continue }
+        entry = cluster.adopt(at, biscuit, "Biscuit") catch _ { continue }
+        :record(withdrawal) = entry else continue
+        sent.push(withdrawal)
         has_heard[at] = true
       }
       else => {
         message = sent[rng.below(sent.size)]
         if message.status is not :listed { has_heard[at] = true }
-        if cluster.deliver(at, message) is :stored(record) { sent.push_unique(record) }
+        if cluster.deliver(at, message) is :stored(record) {
+          sent.push_unique(record)
+          if record.status is not :listed { has_heard[at] = true }
+        }
       }
     }
 

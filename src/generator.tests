@@ -21,6 +21,9 @@ fn has_reappearance(options: Options) -> Bool {
         :acted(record) | :received(record, _, _) if record.is_withdrawal() => {
           heard.add((event.at, record.listing.id))
         }
+        :received(_, _, :stored(record)) if record.is_withdrawal() => {
+          heard.add((event.at, record.listing.id))
+        }
         :reappeared(listing) => { reported.add((event.at, listing.id)) }
         else => {}
       }
@@ -93,4 +96,8 @@ test "once the network heals, all nodes agree, and in the end they forget everyt
   // This is four lifetimes, the poster's clock error, and twice the mirror's.
   _ = simulation.run(:wait(56 * day + 3 * hour))
   expect simulation.cluster.sites.all(site => site.node.records.is_empty())
+
+  // A note is kept for four times the clock error, and its clock may since have gone back by one.
+  _ = simulation.run(:wait(2 * hour))
+  expect simulation.cluster.sites.all(site => site.node.notes.is_empty())
 }

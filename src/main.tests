@@ -106,7 +106,7 @@ test "a step that breaks the rules is refused with its reason, and the run goes 
               0s  shelter  can't renew Rex: it has no such listing
               0s  shelter  posts Olive, to show until 1d
               0s  shelter  posts Tofu, to show until 2d
-              0s  mirror   can't withdraw Tofu: it has no such listing
+              0s  mirror   notes Tofu's adoption, to remember until 28d4h
               0s  shelter  can't renew Tofu: {bad_lifetime}
               0s  shelter  can't renew Tofu: {bad_lifetime}
               0s  shelter  can't renew Tofu: the listing already lasts that long
@@ -122,7 +122,7 @@ test "a step that breaks the rules is refused with its reason, and the run goes 
       Olive  expired    forget at 1d2h = expiry 1d + 2 x clock error 1h
       Tofu   withdrawn  forget at 14d2h = expiry 14d + 2 x clock error 1h
     mirror (down, clock 1d)
-      nothing
+      Tofu  noted  forget at 28d4h = clock 0s + lifetime 14d + 1 renewal x 14d + 4 x clock error 1h
 
     No withdrawn listing reappeared.
 
@@ -263,5 +263,180 @@ test "a site whose copy lapsed while it was cut off can still record an adoption
     """
   with_scenario(scenario, () => {
     expect run_command("run in") == CommandResult { stdout: expected }
+  })
+}
+
+test "a note lasts until a listing has expired on the slowest good clock" with scenarios {
+  scenario = """
+    renewals 0
+    nodes shelter partner
+    link shelter partner 30d
+    wait 1d
+    clock shelter +1h
+    clock partner -1h
+    post shelter Rex
+    adopt partner Rex
+    clock partner +1h
+    wait 14d1h59m59s
+    show
+    wait 1s
+    clock partner -1h
+    replay partner Rex
+    """
+  expected = """
+    Listings last up to 14d, with up to 0 renewals. Clocks may be off by 1h.
+
+              1d  shelter  posts Rex, to show until 15d1h
+              1d  partner  notes Rex's adoption, to remember until 15d3h
+             15d  shelter  stops showing Rex: it has expired
+    --- At 15d1h59m59s ---
+    shelter (clock 15d2h59m59s)
+      Rex  expired  forget at 15d3h = expiry 15d1h + 2 x clock error 1h
+    partner (clock 15d2h59m59s)
+      Rex  noted  forget at 15d3h = clock 23h + lifetime 14d + 0 renewals x 14d + 4 x clock error 1h
+
+           15d2h  shelter  forgets Rex's listing
+           15d2h  partner  forgets Rex's adoption
+           15d2h  partner  ignores Rex's listing from a replay: it has expired
+    --- At 15d2h ---
+    shelter (clock 15d3h)
+      nothing
+    partner (clock 15d1h)
+      nothing
+
+    No withdrawn listing reappeared.
+
+    """
+  with_scenario(scenario, () => {
+    expect run_command("run in") == CommandResult { stdout: expected }
+  })
+}
+
+test "a note is made once and survives a crash, but not at the poster or for a refused post"
+    with scenarios {
+  scenario = """
+    nodes shelter partner foster
+    post shelter Rex 1d
+    post shelter Tom 15d
+    link partner foster
+    wait 2d
+    adopt shelter Rex
+    adopt partner Tom
+    adopt partner Rex
+    wait 1d
+    adopt partner Rex
+    crash partner
+    restart partner
+    """
+  expected = """
+    Listings last up to 14d, with up to 3 renewals. Clocks may be off by 1h.
+
+              0s  shelter  posts Rex, to show until 1d
+              0s  shelter  can't post Tom: a lifetime must be above zero, and at most the longest lifetime
+              1d  shelter  stops showing Rex: it has expired
+            1d2h  shelter  forgets Rex's listing
+              2d  shelter  can't withdraw Rex: it has no such listing
+              2d  partner  can't withdraw Tom: it has no such listing
+              2d  partner  notes Rex's adoption, to remember until 58d4h
+              3d  partner  can't withdraw Rex: the listing was withdrawn
+    --- At 3d ---
+    shelter (clock 3d)
+      nothing
+    partner (clock 3d)
+      Rex  noted  forget at 58d4h = clock 2d + lifetime 14d + 3 renewals x 14d + 4 x clock error 1h
+    foster (clock 3d)
+      nothing
+
+    No withdrawn listing reappeared.
+
+    """
+  with_scenario(scenario, () => {
+    expect run_command("run in") == CommandResult { stdout: expected }
+  })
+}
+
+test "an expired listing leaves a note alone, and a withdrawal replaces it" with scenarios {
+  scenario = """
+    nodes shelter partner
+    link shelter partner
+    post shelter Rex
+    cut shelter partner
+    wait 13d
+    renew shelter Rex
+    wait 7d
+    adopt partner Rex
+    replay partner Rex
+    adopt shelter Rex
+    show
+    link shelter partner
+    """
+  expected = """
+    Listings last up to 14d, with up to 3 renewals. Clocks may be off by 1h.
+
+              0s  shelter  posts Rex, to show until 14d
+              0s  partner  gets Rex's listing from shelter, to show until 14d
+             13d  shelter  renews Rex, to show until 27d
+             14d  partner  stops showing Rex: it has expired
+           14d2h  partner  forgets Rex's listing
+             20d  partner  notes Rex's adoption, to remember until 76d4h
+             20d  partner  ignores Rex's listing from a replay: it has expired
+             20d  shelter  withdraws Rex, to remember until 27d2h
+    --- At 20d ---
+    shelter (clock 20d)
+      Rex  withdrawn  forget at 27d2h = expiry 27d + 2 x clock error 1h
+    partner (clock 20d)
+      Rex  noted  forget at 76d4h = clock 20d + lifetime 14d + 3 renewals x 14d + 4 x clock error 1h
+
+             20d  partner  gets Rex's withdrawal from shelter, to remember until 27d2h
+    --- At 20d ---
+    shelter (clock 20d)
+      Rex  withdrawn  forget at 27d2h = expiry 27d + 2 x clock error 1h
+    partner (clock 20d)
+      Rex  withdrawn  forget at 27d2h = expiry 27d + 2 x clock error 1h
+
+    No withdrawn listing reappeared.
+
+    """
+  with_scenario(scenario, () => {
+    expect run_command("run in") == CommandResult { stdout: expected }
+  })
+}
+
+test "a listing that arrives after its note is withdrawn, and every peer is told" with scenarios {
+  scenario = """
+    nodes shelter partner foster
+    link shelter partner 2d
+    link partner foster
+    post shelter Rex
+    wait 1d
+    adopt partner Rex
+    wait 1d
+    show
+    wait 2d
+    """
+  expected = """
+    Listings last up to 14d, with up to 3 renewals. Clocks may be off by 1h.
+
+    --- At 2d ---
+    shelter (clock 2d)
+      Rex  visible  until 14d
+    partner (clock 2d)
+      Rex  withdrawn  forget at 56d2h = expiry 14d + 3 renewals x 14d + 2 x clock error 1h
+    foster (clock 2d)
+      Rex  withdrawn  forget at 56d2h = expiry 14d + 3 renewals x 14d + 2 x clock error 1h
+
+    --- At 4d ---
+    shelter (clock 4d)
+      Rex  withdrawn  forget at 14d2h = expiry 14d + 2 x clock error 1h
+    partner (clock 4d)
+      Rex  withdrawn  forget at 56d2h = expiry 14d + 3 renewals x 14d + 2 x clock error 1h
+    foster (clock 4d)
+      Rex  withdrawn  forget at 56d2h = expiry 14d + 3 renewals x 14d + 2 x clock error 1h
+
+    No withdrawn listing reappeared.
+
+    """
+  with_scenario(scenario, () => {
+    expect run_command("run in --quiet") == CommandResult { stdout: expected }
   })
 }

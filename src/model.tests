@@ -2,7 +2,7 @@
 // every node looks at every record each second. It must share no code with what it checks.
 import random
 import ./node { Receipt, Refusal }
-import ./records { Listing, ListingId, NodeId, Policy, Record, Renewals }
+import ./records { Listing, ListingId, NodeId, Note, Policy, Record, Renewals }
 import ./scenario { Action, Step }
 import ./simulation { Event, Happening, Simulation }
 
@@ -14,6 +14,7 @@ type Site {
   skew: Int = 0,
   posts: Int = 0,
   held: Map<Text, Record> = Map(),
+  notes: Map<Text, Note> = Map(),
   showing: Set<Text> = Set(),
   heard_withdrawn: Set<Text> = Set(),
 }
@@ -25,7 +26,7 @@ type Model {
   now: Int = 0,
   sites: List<Site> = List.filled(size, Site {}),
   delays: Map<(NodeId, NodeId), Int> = Map(),
-  posters: Map<Text, NodeId> = Map(),
+  ids: Map<Text, ListingId> = Map(),
   in_flight: List<Letter> = [],
   ever_sent: Set<Record> = Set(),
   events: List<Event> = [],
@@ -109,6 +110,14 @@ fn Model.look_over(edit self, at: NodeId) {
       @log(at, :forgot(record))
     }
   }
+
+  note_life = (@policy.renewals + 1) * @policy.lifetime + 4 * @policy.clock_error
+  for note in @sites[at].notes.values() {
+    if @clock(at) >= note.made_at + note_life {
+      @sites[at].notes.swap_remove(note.animal)
+      @log(at, :forgot_note(note))
+    }
+  }
 }
 
 fn Model.show(edit self, at: NodeId, listing: Listing) {
@@ -118,9 +127,19 @@ fn Model.show(edit self, at: NodeId, listing: Listing) {
 
 fn Model.act(edit self, at: NodeId, action: Action) {
   if not @sites[at].is_up { return @log(at, :was_down(action)) }
+  if action is :adopt(animal)
+      and @ids.get(animal) is some(id)
+      and id.poster != at
+      and not @sites[at].held.has(animal) {
+    if @sites[at].notes.has(animal) { return @log(at, :refused(action, :withdrawn)) }
+    note = Note { id, animal, made_at: @clock(at) }
+    @sites[at].notes[animal] = note
+    return @log(at, :noted(note))
+  }
+
   record = @record_for(at, action) catch refusal { return @log(at, :refused(action, refusal)) }
   if action is :post(animal, _) {
-    @posters[animal] = at
+    @ids[animal] = record.listing.id
     @sites[at].posts += 1
   }
 
@@ -138,7 +157,7 @@ fn Model.record_for(self, at: NodeId, action: Action) -> Record {
       Record { listing, status: :listed }
     }
     :renew(animal, span) => {
-      if (@posters.get(animal) else at) != at { fail Refusal.not_poster }
+      if (@ids.get(animal)?.poster else at) != at { fail Refusal.not_poster }
       last = @listed(at, animal)
       if @clock(at) >= last.expires { fail Refusal.expired }
       if last.renewals == @policy.renewals { fail Refusal.no_renewals_left }
@@ -167,6 +186,8 @@ fn Model.deliver(edit self, letter: Letter) {
   receipt = @receipt_for(to, record)
   @log(to, :received(record, from, receipt))
   if receipt is :stored(kept) {
+    if kept.status is not :listed { @sites[to].heard_withdrawn.add(kept.listing.animal) }
+    @sites[to].notes.swap_remove(kept.listing.animal)
     @store(to, kept, skip: if kept == record { from } else { none })
   }
 }
@@ -188,6 +209,9 @@ fn Model.receipt_for(self, at: NodeId, message: Record) -> Receipt {
     if is_own { return :ignored(:own_listing) }
     if life_left <= 0 { return :ignored(:expired) }
     if life_left > @policy.lifetime + 2 * @policy.clock_error { return :ignored(:too_long) }
+    if @sites[at].notes.has(message.listing.animal) {
+      return :stored(Record { ..message, status: :reported })
+    }
   }
 
   :stored(message)
@@ -242,6 +266,7 @@ fn animal_of(what: Happening) -> Text {
     :acted(record) | :received(record, _, _) | :missed(record, _) | :forgot(record) =>
       record.listing.animal
     :expired(listing) | :unexpired(listing) | :reappeared(listing) => listing.animal
+    :noted(note) | :forgot_note(note) => note.animal
     :refused(_, _) | :was_down(_) => ""
   }
 }
@@ -292,6 +317,7 @@ test "the simulation agrees with a plain model, event for event" (seed: Int) {
       expect simulation.is_up(at) == site.is_up
       expect Set.of(simulation.cluster.sites[at].node.records.values())
         == Set.of(site.held.values())
+      expect Set.of(simulation.cluster.sites[at].node.notes.values()) == Set.of(site.notes.values())
     }
   }
 }

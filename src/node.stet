@@ -1,6 +1,6 @@
 // The rules that each node follows. A node never sees the true time, only its own clock, which the
 // caller passes in. The caller has to save the node after each change, before it sends anything.
-import ./records { Listing, ListingId, NodeId, Policy, Record, deadline }
+import ./records { Listing, ListingId, NodeId, Note, Policy, Record, deadline, note_deadline }
 import ./times { Span, Time }
 
 pub type Node {
@@ -8,8 +8,12 @@ pub type Node {
   pub readonly policy: Policy,
   pub readonly next_serial: Int = 0,
   pub readonly records: Map<ListingId, Record> = Map(),
+  pub readonly notes: Map<ListingId, Note> = Map(),
 }
   claim every id, record in @records { record.listing.id == id }
+
+  // A note stands in for a record of another node's listing.
+  claim every id, note in @notes { note.id == id and id.poster != @id and not @records.has(id) }
 
 // Why a node won't do what its operator asked.
 pub table Refusal  | reason: Str {
@@ -34,6 +38,9 @@ pub table Ignored | reason: Str {
 
 pub type Receipt = stored(Record) | ignored(Ignored)
 
+// What a node keeps when it does as its operator asked.
+pub type Entry = record(Record) | note(Note)
+
 // Whether a node has to accept a renewal: it's the poster, the listing is live and has a renewal
 // left, and the span is within the longest lifetime and moves the expiry later.
 pub spec fn is_fair_renewal(node: Node, id: ListingId, lifetime: Int, clock: Int) -> Bool {
@@ -45,10 +52,19 @@ pub spec fn is_fair_renewal(node: Node, id: ListingId, lifetime: Int, clock: Int
     and clock < held.listing.expires < clock + lifetime
 }
 
-// Whether a step has left every other listing's record as it was.
+// Whether a node has to accept an adoption: it holds the listing and not its withdrawal, or else
+// nothing of a listing that isn't its own.
+pub spec fn is_fair_adoption(node: Node, id: ListingId) -> Bool {
+  if node.records.get(id) is some(held) { return held.status is :listed }
+  id.poster != node.id and not node.notes.has(id)
+}
+
+// Whether a step has left every other listing's record and note as they were.
 spec fn differs_only_at(before: Node, after: Node, id: ListingId) -> Bool {
   every other: ListingId {
-    other == id or after.records.get(other) == before.records.get(other)
+    other == id
+      or (after.records.get(other) == before.records.get(other)
+        and after.notes.get(other) == before.notes.get(other))
   }
 }
 
@@ -116,39 +132,65 @@ pub fn Node.renew(edit self, id: ListingId, lifetime: Span, clock: Time) -> Reco
 }
 
 // Records an adoption. It works on a listing that has just expired too, since a node with a slower
-// clock may still be showing it.
-pub fn Node.withdraw(edit self, id: ListingId) -> Record {
-  claim succeeds == (old @records.get(id) is some(held) and held.status is :listed)
-  claim if fails { identical(self, old self) }
+// clock may still be showing it. With no version to withdraw, it makes a note.
+pub fn Node.adopt(edit self, id: ListingId, animal: Str, clock: Time) -> Entry {
+  claim succeeds == is_fair_adoption(old self, id)
+  claim if fails { identical(self, old self) } else { differs_only_at(old self, self, id) }
 
   // Only the poster can say that a version is the last.
-  claim if succeeds {
-    old @records.get(id) is some(held)
-      and result.listing == held.listing
-      and result.status == (if id.poster == @id { :confirmed } else { :reported })
+  claim if succeeds and old @records.get(id) is some(held) {
+    result is :record(record)
+      and record.listing == held.listing
+      and record.status == (if id.poster == @id { :confirmed } else { :reported })
+      and @records.get(id) == record
   }
 
-  claim if succeeds {
-    @records.get(id) == result and differs_only_at(old self, self, id)
+  claim if succeeds and not (old @records).has(id) {
+    result is :note(note)
+      and note.animal == animal
+      and note.made_at == clock
+      and @notes.get(id) == note
+  }
+
+  if @notes.has(id) { fail Refusal.withdrawn }
+
+  // The poster may still be renewing a listing that this node has forgotten, or has yet to get.
+  if id.poster != @id and not @records.has(id) {
+    note = Note { id, animal, made_at: clock }
+    @notes[id] = note
+    return :note(note)
   }
 
   listing = @open_listing(id)
-  @store(Record { listing, status: if id.poster == @id { :confirmed } else { :reported } })
+  :record(@store(Record { listing, status: if id.poster == @id { :confirmed } else { :reported } }))
 }
 
 pub fn Node.receive(edit self, message: Record, clock: Time) -> Receipt {
   spec id = message.listing.id
   spec held = old @records.get(id)
+  spec is_noted = (old @notes).has(id)
+  spec policy = old @policy
+  spec is_live = message.status is :listed
+    and clock < message.listing.expires <= clock + policy.lifetime + 2 * policy.clock_error
 
-  // Another node's live listing is shown, unless it's known to be withdrawn or renewed since.
-  claim if message.status is :listed
+  // Another node's live listing is shown, unless it's known to be adopted or renewed since.
+  claim if is_live
       and id.poster != @id
-      and clock < message.listing.expires <= clock + @policy.lifetime + 2 * @policy.clock_error
+      and not is_noted
       and (held is none
         or (held is some(record)
           and record.status is :listed
           and record.listing.renewals < message.listing.renewals)) {
     @shows(id, clock) and @records.get(id) == message
+  }
+
+  // Where there's a note, a live listing is withdrawn in its place, and any other is ignored.
+  claim if message.status is :listed and is_noted {
+    if is_live {
+      result == :stored(Record { listing: message.listing, status: :reported })
+    } else {
+      result is :ignored(_)
+    }
   }
 
   // A withdrawal takes a listing down, however late it comes and whatever the clock says.
@@ -174,7 +216,7 @@ pub fn Node.receive(edit self, message: Record, clock: Time) -> Receipt {
   }
 
   // A listing is passed along just as it came, and never displaces a withdrawal.
-  claim if message.status is :listed and result is :stored(record) {
+  claim if message.status is :listed and not is_noted and result is :stored(record) {
     record == message and not (held is some(earlier) and earlier.status is not :listed)
   }
 
@@ -194,6 +236,11 @@ pub fn Node.receive(edit self, message: Record, clock: Time) -> Receipt {
     return :stored(@store(Record { listing: own.listing, status: :confirmed }))
   }
 
+  // With a version to go by, a note can become a withdrawal that other nodes can use.
+  if @notes.swap_remove(message.listing.id) is not none and not message.is_withdrawal() {
+    return :stored(@store(Record { listing: message.listing, status: :reported }))
+  }
+
   :stored(@store(message))
 }
 
@@ -211,6 +258,21 @@ pub fn Node.forget_if_due(edit self, id: ListingId, clock: Time) -> Bool {
   if clock < @policy.forget_at(record) { return false }
   @records.swap_remove(id)
   true
+}
+
+// Drops a listing's note if its time has come, and returns what it dropped.
+pub fn Node.forget_note_if_due(edit self, id: ListingId, clock: Time) -> Note? {
+  claim if old @notes.get(id) is some(note) and clock >= note_deadline(@policy, note) {
+    result == note
+      and not @notes.has(id)
+      and not @records.has(id)
+      and differs_only_at(old self, self, id)
+  } else {
+    result is none and identical(self, old self)
+  }
+
+  if clock < @policy.forget_note_at(try @notes.get(id)) { return none }
+  @notes.swap_remove(id)
 }
 
 // Whether a record is still worth passing along.

@@ -10,6 +10,12 @@ fn posted() -> (Node, Record) {
   (shelter, record)
 }
 
+// Records an adoption at a node that's expected to hold the listing.
+fn Node.withdraw(edit self, id: ListingId) -> Record {
+  :record(withdrawal) = @adopt(id, "Biscuit", 0) else panic("it made a note")
+  withdrawal
+}
+
 test "a listing shows until it expires" {
   (shelter, _) = posted()
   expect shelter.shows(biscuit, 14 * day - 1)
@@ -47,9 +53,12 @@ test "a withdrawal is final, and a returned animal gets a new listing" {
   expect not shelter.shows(biscuit, day)
 }
 
-test "a node can't withdraw a listing that it has never seen" {
+test "a node notes the adoption of a listing that it has never seen, once" {
   var mirror = Node(1, policy)
-  expect mirror.withdraw(biscuit) fails :unknown
+  expect mirror.adopt(biscuit, "Biscuit", day) is :note(_)
+  expect mirror.adopt(biscuit, "Biscuit", 2 * day) fails :withdrawn
+  expect mirror.forget_note_if_due(biscuit, 43 * day + 4 * hour - 1) is none
+  expect mirror.forget_note_if_due(biscuit, 43 * day + 4 * hour) is not none
 }
 
 fn mirror_with(record: Record) -> Node {
@@ -122,4 +131,5 @@ test "a poster never takes its own listing back, whatever its clock says" {
   var (shelter, listed) = posted()
   expect shelter.forget_if_due(biscuit, 15 * day)
   expect shelter.receive(listed, day) == :ignored(:own_listing)
+  expect shelter.adopt(biscuit, "Biscuit", day) fails :unknown
 }

@@ -30,6 +30,10 @@ pub type Status =
 // All that a node knows about a listing. A message is just a copy of a record.
 pub data Record { listing: Listing, status: Status }
 
+// An adoption at a node that had no version of the listing to withdraw. It isn't a Record, so it
+// can't be sent.
+pub data Note { id: ListingId, animal: Text, made_at: Time }
+
 pub fn Record.is_withdrawal(self) -> Bool { @status is not :listed }
 
 pub fn Record.is_visible(self, clock: Time) -> Bool {
@@ -64,7 +68,16 @@ pub fn Policy.forget_at(self, record: Record) -> Time {
   last_expiry + @clock_spread()
 }
 
-// The table in README.md, written apart from the code that it checks.
+// The same for a note, which has no expiry to go by. The listing may have been posted a moment ago,
+// by a clock that's one spread ahead of this one, and with all its renewals to come.
+pub fn Policy.forget_note_at(self, note: Note) -> Time {
+  claim result == note_deadline(self, note)
+
+  first_expiry = note.made_at + @clock_spread() + @lifetime
+  first_expiry + @renewals * @lifetime + @clock_spread()
+}
+
+// These two are the table in README.md, written apart from the code that they check.
 pub spec fn deadline(policy: Policy, record: Record) -> Int {
   renewals_left = if record.status is :reported {
     policy.renewals - record.listing.renewals
@@ -73,4 +86,8 @@ pub spec fn deadline(policy: Policy, record: Record) -> Int {
   }
 
   record.listing.expires + renewals_left * policy.lifetime + 2 * policy.clock_error
+}
+
+pub spec fn note_deadline(policy: Policy, note: Note) -> Int {
+  note.made_at + (policy.renewals + 1) * policy.lifetime + 4 * policy.clock_error
 }

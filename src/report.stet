@@ -1,7 +1,7 @@
 // Runs a scenario, and puts what happens into words.
 import unicode
 import ./node { Receipt }
-import ./records { Listing, NodeId, Policy, Record }
+import ./records { Listing, NodeId, Note, Policy, Record }
 import ./scenario { Action, Scenario }
 import ./simulation { Happening, Simulation }
 import ./times { format }
@@ -52,6 +52,10 @@ fn describe_policy(policy: Policy) -> Text {
 fn describe(what: Happening, scenario: Scenario) -> Text {
   match what {
     :acted(record) => "{verb_for(record)} {record.listing.animal}, {fate(record, scenario.policy)}"
+    :noted(note) => {
+      due = scenario.policy.forget_note_at(note)
+      "notes {note.animal}'s adoption, to remember until {format(due)}"
+    }
     :refused(action, refusal) => "can't {describe_action(action)}: {refusal.reason}"
     :was_down(action) => "can't {describe_action(action)}: it's down"
     :received(message, from, receipt) => describe_receipt(message, from, receipt, scenario)
@@ -59,6 +63,7 @@ fn describe(what: Happening, scenario: Scenario) -> Text {
     :expired(listing) => "stops showing {listing.animal}: it has expired"
     :unexpired(listing) => "shows {listing.animal} again: its clock went back"
     :forgot(record) => "forgets {describe_record(record)}"
+    :forgot_note(note) => "forgets {note.animal}'s adoption"
     :reappeared(listing) => "SHOWS {listing.animal} AGAIN, AFTER ITS WITHDRAWAL"
   }
 }
@@ -68,7 +73,14 @@ fn describe_receipt(message: Record, from: NodeId?, receipt: Receipt, scenario: 
   match receipt {
     :ignored(why) => "ignores {subject}: {why.reason}"
     :stored(record) => {
-      verb = if record == message { "gets" } else { "confirms" }
+      verb = if record == message {
+        "gets"
+      } else if message.is_withdrawal() {
+        "confirms"
+      } else {
+        "withdraws"
+      }
+
       "{verb} {subject}, {fate(record, scenario.policy)}"
     }
   }
@@ -110,7 +122,7 @@ fn describe_record(record: Record) -> Text {
   }
 }
 
-// Prints what each node is showing, and when it can forget each withdrawal.
+// Prints what each node is showing, and when it can forget each withdrawal and note.
 fn show(simulation: Simulation, names: [Text], print: fn(Str)) {
   cluster = simulation.cluster
   print("--- At {format(cluster.now)} ---")
@@ -121,6 +133,7 @@ fn show(simulation: Simulation, names: [Text], print: fn(Str)) {
     print("{names[at]} ({if is_up { "" } else { "down, " }}clock {format(clock)}{warning})")
 
     rows = site.node.records.map((_, record) => row(record, cluster.policy, clock, is_up))
+      + site.node.notes.map((_, note) => note_row(note, cluster.policy))
     if rows.is_empty() { print("  nothing") }
     for line in unicode.format_table(rows.sorted(), []).lines() { print("  {line}") }
   }
@@ -155,6 +168,16 @@ fn explain_deadline(record: Record, policy: Policy) -> Text {
 
   terms.push("2 x clock error {format(policy.clock_error)}")
   terms.join(" + ")
+}
+
+fn note_row(note: Note, policy: Policy) -> List<Text> {
+  terms = [
+    "clock {format(note.made_at)}",
+    "lifetime {format(policy.lifetime)}",
+    "{count_renewals(policy.renewals)} x {format(policy.lifetime)}",
+    "4 x clock error {format(policy.clock_error)}",
+  ]
+  [note.animal, "noted", "forget at {format(policy.forget_note_at(note))} = {terms.join(" + ")}"]
 }
 
 fn count_renewals(count: Int) -> Text { count.with_noun("renewal", "renewals") }

@@ -2,8 +2,8 @@
 import sorted { SortedSet }
 import ./cluster { Cluster }
 import ./network { Network }
-import ./node { Receipt, Refusal }
-import ./records { Listing, ListingId, NodeId, Policy, Record }
+import ./node { Entry, Receipt, Refusal }
+import ./records { Listing, ListingId, NodeId, Note, Policy, Record }
 import ./scenario { Action, Replayed, Step }
 import ./times { Time }
 
@@ -11,6 +11,7 @@ pub data Event { time: Time, at: NodeId, what: Happening }
 
 pub type Happening =
   | acted(Record)
+  | noted(Note)
   | refused(Action, Refusal)
   | was_down(Action)
   | received(Record, from: NodeId?, Receipt)  // A replay is from nobody.
@@ -18,6 +19,7 @@ pub type Happening =
   | expired(Listing)
   | unexpired(Listing)  // The clock was set back.
   | forgot(Record)
+  | forgot_note(Note)
   | reappeared(Listing)
 
 // A reading of a node's own clock at which to look at a listing again.
@@ -80,17 +82,26 @@ pub fn Simulation.run(edit self, step: Step) -> List<Event> {
 
 fn Simulation.act(edit self, at: NodeId, action: Action) {
   if not @is_up(at) { return @log(at, :was_down(action)) }
-  record = @carry_out(at, action) catch refusal { return @log(at, :refused(action, refusal)) }
-  @ids[record.listing.animal] = record.listing.id
-  @log(at, :acted(record))
-  @spread(at, record, skip: none)
+  entry = @carry_out(at, action) catch refusal { return @log(at, :refused(action, refusal)) }
+  match entry {
+    :record(record) => {
+      @ids[record.listing.animal] = record.listing.id
+      @log(at, :acted(record))
+      @spread(at, record, skip: none)
+    }
+    :note(note) => {
+      @log(at, :noted(note))
+      @set_timer(at, note.id, @cluster.policy.forget_note_at(note))
+      @run_timers(at)
+    }
+  }
 }
 
-fn Simulation.carry_out(edit self, at: NodeId, action: Action) -> Record {
+fn Simulation.carry_out(edit self, at: NodeId, action: Action) -> Entry {
   match action {
-    :post(animal, lifetime) => @cluster.post(at, animal, lifetime)
-    :renew(animal, lifetime) => @cluster.renew(at, @id_of(animal), lifetime)
-    :adopt(animal) => @cluster.withdraw(at, @id_of(animal))
+    :post(animal, lifetime) => :record(@cluster.post(at, animal, lifetime))
+    :renew(animal, lifetime) => :record(@cluster.renew(at, @id_of(animal), lifetime))
+    :adopt(animal) => @cluster.adopt(at, @id_of(animal), animal)
   }
 }
 
@@ -133,7 +144,7 @@ fn Simulation.deliver(edit self, to: NodeId, message: Record, from: NodeId?) {
   receipt = @cluster.deliver(to, message)
   @log(to, :received(message, from, receipt))
 
-  // A poster's confirmation is news even to the node that told it.
+  // A confirmation, or a withdrawal that comes of a note, is news even to the sender.
   if receipt is :stored(record) {
     @spread(to, record, skip: if record == message { from } else { none })
   }
@@ -162,8 +173,9 @@ fn Simulation.display(edit self, at: NodeId, listing: Listing) {
   if is_new and @cluster.has_reappeared(at, listing.id) { @log(at, :reappeared(listing)) }
 }
 
-// Brings one record up to date with its node's clock.
+// Brings one record or note up to date with its node's clock.
 fn Simulation.review(edit self, at: NodeId, id: ListingId) {
+  if @cluster.forget_note_if_due(at, id) is some(note) { return @log(at, :forgot_note(note)) }
   record = @cluster.sites[at].node.records.get(id) else return  // An old timer can outlive it.
   if not @cluster.sites[at].node.shows(id, @cluster.clock(at)) {
     if @hosts[at].showing.swap_remove(id) {

@@ -14,6 +14,7 @@ pub data Site {
   skew: Skew = 0,
   has_kept_time: Bool = true,  // Its clock has always been within the policy's error.
   heard_withdrawn: Set<ListingId> = Set(),
+  told_adopted: Set<ListingId> = Set(),  // by its own staff, whatever it answered
 
   // Every version that it made, or that reached it before its clock said that it had expired.
   seen_live: ProofOnly<SpecSet<Listing>> = proof_only(SpecSet<Listing>()),
@@ -212,6 +213,11 @@ spec fn holds_until(node: Node, id: ListingId, expiry: Int) -> Bool {
   node.records.get(id) is some(held) and held.status is :listed and held.listing.expires >= expiry
 }
 
+// Whether a site's clock has always been good, and so has that of a listing's poster.
+spec fn has_good_clocks(sites: [Site], site: Site, id: ListingId) -> Bool {
+  site.has_kept_time and id.poster < sites.size and sites[id.poster].has_kept_time
+}
+
 // The latest that any version of a record's listing can expire, including those not yet made.
 spec fn last_expiry(policy: Policy, record: Record) -> Int {
   if record.status is :confirmed { return record.listing.expires }
@@ -227,11 +233,14 @@ pub fn Cluster.new(policy: Policy, size: Size) -> Cluster {
 
 pub fn Cluster.clock(self, at: NodeId) -> Time { @now + @sites[at].skew }
 
-// Whether a node is showing a listing whose withdrawal it has heard of.
+// Whether a node is showing a listing whose withdrawal it has heard of, or whose adoption it was
+// told of.
 pub fn Cluster.has_reappeared(self, at: NodeId, id: ListingId) -> Bool {
-  claim if @sites[at].has_kept_time { not result }
+  claim if @sites[at].has_kept_time and @sites[at].heard_withdrawn.has(id) { not result }
+  claim if has_good_clocks(@sites, @sites[at], id) { not result }
 
-  @sites[at].heard_withdrawn.has(id) and @sites[at].node.shows(id, @clock(at))
+  site = @sites[at]
+  (site.heard_withdrawn.has(id) or site.told_adopted.has(id)) and site.node.shows(id, @clock(at))
 }
 
 pub fn Cluster.advance_to(edit self, time: Time) {
@@ -296,6 +305,7 @@ pub fn Cluster.adopt(edit self, at: NodeId, id: ListingId, animal: Str) -> Entry
   // A note only outlasts a listing that has been posted already.
   require id.poster < @sites.size, id.serial < @sites[id.poster].node.next_serial
 
+  claim @sites[at].told_adopted.has(id)
   claim succeeds == is_fair_adoption(old @sites[at].node, id)
   claim if succeeds and (old @sites[at].node.records).has(id) { @sites[at].heard_withdrawn.has(id) }
   claim if succeeds and not (old @sites[at].node.records).has(id) {
@@ -304,6 +314,7 @@ pub fn Cluster.adopt(edit self, at: NodeId, id: ListingId, animal: Str) -> Entry
 
   claim @adopted == if succeeds { (old @adopted).with_key(id) } else { old @adopted }
 
+  @sites[at].told_adopted.add(id)
   clock = @clock(at)
   entry = @sites[at].node.adopt(id, animal, clock)
   if entry is :record(withdrawal) {

@@ -5,7 +5,7 @@ const policy = Policy { lifetime: 4, renewals: 2, clock_error: 1 }
 const biscuit = ListingId { poster: 0, serial: 0 }
 
 // Takes random steps on three nodes, and returns whether a withdrawn listing came back. It keeps
-// its own notes on who has heard what, and checks the cluster's against them.
+// its own account of who has heard what, and checks the cluster's against them.
 fn comes_back(seed: Int, max_skew: Int) -> Bool {
   var rng = random.new(seed), cluster = Cluster(policy, 3), has_heard = [false; 3]
   var sent: List<Record> = [cluster.post(0, "Biscuit", 4)]
@@ -17,22 +17,19 @@ fn comes_back(seed: Int, max_skew: Int) -> Bool {
       4 => sent.push(cluster.renew(0, biscuit, rng.between(1, 4))) catch _ { continue }
       5 => {
         entry = cluster.adopt(at, biscuit, "Biscuit") catch _ { continue }
-        :record(withdrawal) = entry else continue
-        sent.push(withdrawal)
+        if entry is :record(withdrawal) { sent.push(withdrawal) }
         has_heard[at] = true
       }
       else => {
         message = sent[rng.below(sent.size)]
         if message.status is not :listed { has_heard[at] = true }
-        if cluster.deliver(at, message) is :stored(record) {
-          sent.push_unique(record)
-          if record.status is not :listed { has_heard[at] = true }
-        }
+        if cluster.deliver(at, message) is :stored(record) { sent.push_unique(record) }
       }
     }
 
     for node in 0..3 {
       _ = cluster.forget_if_due(node, biscuit)
+      _ = cluster.forget_note_if_due(node, biscuit)
       is_back = has_heard[node] and cluster.sites[node].node.shows(biscuit, cluster.clock(node))
       expect cluster.has_reappeared(node, biscuit) == is_back
       if is_back { return true }
@@ -53,6 +50,22 @@ test "with clocks just past their error, the same search finds one that does" {
   }
 
   expect found > 0
+}
+
+test "a noted listing comes back only if a clock, even the poster's, is beyond its error" {
+  var cluster = Cluster(Policy { ..policy, renewals: 0 }, 2)
+  excess = each(0, 1)
+  cluster.set_skew(0, 1 + excess)
+  cluster.set_skew(1, -1)
+  listed = cluster.post(0, "Biscuit", 4)
+  expect cluster.adopt(1, biscuit, "Biscuit") is :note(_)
+
+  cluster.set_skew(1, 1)
+  cluster.advance_to(6)
+  expect cluster.forget_note_if_due(1, biscuit) is not none
+  cluster.set_skew(1, -1)
+  _ = cluster.deliver(1, listed)
+  expect cluster.has_reappeared(1, biscuit) == (excess == 1)
 }
 
 test "a clock that was once too far off is never trusted again" {

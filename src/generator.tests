@@ -10,7 +10,8 @@ fn Simulation.visible(self, at: NodeId) -> Set<Record> {
   Set.of(held.filter(record => record.is_visible(@cluster.clock(at))))
 }
 
-// Finds reappearances from the messages alone, and checks that the simulation reported each one.
+// Finds reappearances from the adoptions and messages alone, and checks that the simulation
+// reported each one.
 fn has_reappearance(options: Options) -> Bool {
   scenario = parser.parse(generate(options))
   var simulation = Simulation(scenario.policy, options.nodes)
@@ -21,9 +22,7 @@ fn has_reappearance(options: Options) -> Bool {
         :acted(record) | :received(record, _, _) if record.is_withdrawal() => {
           heard.add((event.at, record.listing.id))
         }
-        :received(_, _, :stored(record)) if record.is_withdrawal() => {
-          heard.add((event.at, record.listing.id))
-        }
+        :noted(note) => { heard.add((event.at, note.id)) }
         :reappeared(listing) => { reported.add((event.at, listing.id)) }
         else => {}
       }

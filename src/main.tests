@@ -440,3 +440,58 @@ test "a listing that arrives after its note is withdrawn, and every peer is told
     expect run_command("run in --quiet") == CommandResult { stdout: expected }
   })
 }
+
+test "a reappearance after a note is blamed on the poster's clock, if the site's was good"
+    with scenarios {
+  scenario = """
+    nodes shelter partner
+    link shelter partner
+    clock shelter +100d
+    post shelter Rex
+    adopt partner Rex
+    wait 101d
+    replay partner Rex
+    """
+  expected = """
+    Listings last up to 14d, with up to 3 renewals. Clocks may be off by 1h.
+
+            101d  partner  SHOWS Rex AGAIN, AFTER ITS WITHDRAWAL
+    --- At 101d ---
+    shelter (clock 201d, which has broken its limit)
+      nothing
+    partner (clock 101d)
+      Rex  visible  until 114d
+
+    A withdrawn listing reappeared on partner, because its poster's clock broke its limit.
+
+    """
+  with_scenario(scenario, () => {
+    expect run_command("run in --quiet") == CommandResult { exit_code: 1, stdout: expected }
+  })
+}
+
+test "each site where a noted listing reappeared is judged by its own clock" with scenarios {
+  scenario = """
+    nodes shelter steady jumpy
+    link shelter steady
+    clock shelter +100d
+    post shelter Rex
+    adopt steady Rex
+    adopt jumpy Rex
+    clock jumpy +57d
+    clock jumpy 0s
+    wait 101d
+    replay jumpy Rex
+    replay steady Rex
+    """
+  closing_lines = """
+    A withdrawn listing reappeared on jumpy, whose clock broke its limit.
+    A withdrawn listing reappeared on steady, because its poster's clock broke its limit.
+
+    """
+  with_scenario(scenario, () => {
+    output = run_command("run in")
+    expect output.exit_code == 1
+    expect output.stdout.ends_with("\n\n{closing_lines}")
+  })
+}

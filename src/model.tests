@@ -16,7 +16,7 @@ type Site {
   held: Map<Text, Record> = Map(),
   notes: Map<Text, Note> = Map(),
   showing: Set<Text> = Set(),
-  heard_withdrawn: Set<Text> = Set(),
+  heard_adopted: Set<Text> = Set(),
 }
 
 type Letter { from: NodeId?, to: NodeId, record: Record, arrives: Int }
@@ -122,7 +122,7 @@ fn Model.look_over(edit self, at: NodeId) {
 
 fn Model.show(edit self, at: NodeId, listing: Listing) {
   is_new = @sites[at].showing.add(listing.animal)
-  if is_new and @sites[at].heard_withdrawn.has(listing.animal) { @log(at, :reappeared(listing)) }
+  if is_new and @sites[at].heard_adopted.has(listing.animal) { @log(at, :reappeared(listing)) }
 }
 
 fn Model.act(edit self, at: NodeId, action: Action) {
@@ -134,6 +134,7 @@ fn Model.act(edit self, at: NodeId, action: Action) {
     if @sites[at].notes.has(animal) { return @log(at, :refused(action, :withdrawn)) }
     note = Note { id, animal, made_at: @clock(at) }
     @sites[at].notes[animal] = note
+    @sites[at].heard_adopted.add(animal)
     return @log(at, :noted(note))
   }
 
@@ -143,7 +144,7 @@ fn Model.act(edit self, at: NodeId, action: Action) {
     @sites[at].posts += 1
   }
 
-  if action is :adopt(animal) { @sites[at].heard_withdrawn.add(animal) }
+  if action is :adopt(animal) { @sites[at].heard_adopted.add(animal) }
   @log(at, :acted(record))
   @store(at, record, skip: none)
 }
@@ -182,11 +183,10 @@ fn Model.listed(self, at: NodeId, animal: Str) -> Listing {
 fn Model.deliver(edit self, letter: Letter) {
   Letter { from, to, record, .. } = letter
   if not @sites[to].is_up { return @log(to, :missed(record, from)) }
-  if record.status is not :listed { @sites[to].heard_withdrawn.add(record.listing.animal) }
+  if record.status is not :listed { @sites[to].heard_adopted.add(record.listing.animal) }
   receipt = @receipt_for(to, record)
   @log(to, :received(record, from, receipt))
   if receipt is :stored(kept) {
-    if kept.status is not :listed { @sites[to].heard_withdrawn.add(kept.listing.animal) }
     @sites[to].notes.swap_remove(kept.listing.animal)
     @store(to, kept, skip: if kept == record { from } else { none })
   }

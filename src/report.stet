@@ -28,9 +28,12 @@ pub fn run(scenario: Scenario, is_quiet: Bool, print: fn(Str)) -> Bool {
   if steps.last() != :show { show(simulation, names, print) }
   if reappeared_on.is_empty() { print("No withdrawn listing reappeared.") }
 
-  // `Cluster.has_reappeared` is proved false for a good clock, so the clock is always the cause.
+  // `Cluster.has_reappeared` is proved false if the site's clock and the poster's are good, so one
+  // of them is always the cause.
   for at in reappeared_on {
-    print("A withdrawn listing reappeared on {names[at]}, whose clock broke its limit.")
+    has_kept_time = simulation.cluster.sites[at].has_kept_time
+    culprit = if has_kept_time { "because its poster's" } else { "whose" }
+    print("A withdrawn listing reappeared on {names[at]}, {culprit} clock broke its limit.")
   }
 
   reappeared_on.is_empty()

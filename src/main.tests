@@ -495,3 +495,24 @@ test "each site where a noted listing reappeared is judged by its own clock" wit
     expect output.stdout.ends_with("\n\n{closing_lines}")
   })
 }
+
+test "a name can have a # in it" with scenarios {
+  scenario =
+    "#Two dogs with one name\nnodes a\npost a Rex#2 3d #the second\npost a Rex\t# the first\n"
+  expected = """
+    Listings last up to 14d, with up to 3 renewals. Clocks may be off by 1h.
+
+              0s  a  posts Rex#2, to show until 3d
+              0s  a  posts Rex, to show until 14d
+    --- At 0s ---
+    a (clock 0s)
+      Rex    visible  until 14d
+      Rex#2  visible  until 3d
+
+    No withdrawn listing reappeared.
+
+    """
+  with_scenario(scenario, () => {
+    expect run_command("run in") == CommandResult { stdout: expected }
+  })
+}

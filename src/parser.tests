@@ -74,6 +74,18 @@ test "any number is read as it was written, whatever the policy" (policy: Policy
   ]
 }
 
+// Every printable ASCII character but the space, and one that isn't ASCII.
+fn name_characters() -> List<Char> { List.filled_by(94, index => Char(u8('!' + index))) + ['é'] }
+
+test "any name is read as it was written, and so are the words after it" {
+  character = each(name_characters())
+  name = each("Rex{character}", "Rex{character}2", "Rex{character}{character}2")
+  comment = each("", " #", " #note#2 5s", "\t# {name}")
+  scenario = parse("nodes {name} b{comment}\npost {name} {name} 3s{comment}")
+  expect scenario.names == [name, "b"]
+  expect scenario.steps == [:act(0, :post(name, 3))]
+}
+
 // What's wrong with a line that follows two good ones.
 fn problem_with(line: Str) -> Text {
   _ = parse("nodes a b\npost a Rex\n{line}") catch e {

@@ -25,7 +25,8 @@ pub fn parse(text: Str) -> Scenario {
 }
 
 fn Parser.read_line(edit self, line: Str) {
-  words = line.cut('#').0.words().list()
+  var words = line.words().list()
+  if words.find_where(word => word.starts_with("#")) is some(comment) { words.truncate(comment) }
   match words {
     [] => {}
     ["lifetime" | "renewals" | "clock-error", ..] if not @steps.is_empty() => {

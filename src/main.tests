@@ -516,3 +516,21 @@ test "a name can have a # in it" with scenarios {
     expect run_command("run in") == CommandResult { stdout: expected }
   })
 }
+
+test "a file with bare CR line endings is run" with scenarios {
+  scenario = "# One dog\rnodes a\rpost a Rex 3d\r"
+  expected = """
+    Listings last up to 14d, with up to 3 renewals. Clocks may be off by 1h.
+
+              0s  a  posts Rex, to show until 3d
+    --- At 0s ---
+    a (clock 0s)
+      Rex  visible  until 3d
+
+    No withdrawn listing reappeared.
+
+    """
+  with_scenario(scenario, () => {
+    expect run_command("run in") == CommandResult { stdout: expected }
+  })
+}

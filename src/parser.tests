@@ -117,6 +117,17 @@ test "a file from Windows is read, with its byte-order mark and line endings" {
   expect parse("\u{feff}nodes a\r\ncrash a\r\n") == parse("nodes a\ncrash a\n")
 }
 
+test "LF, CRLF and CR each end one line, in any mix" {
+  var text = ""
+  for line in ["# A comment", "nodes a", " ", "crash a # another"] {
+    text.add(line + each("\n", "\r\n", "\r"))
+  }
+
+  expect parse("{text}show").steps == [:crash(0), :show]
+  expect parse("{text}dance") fails BadLine { number: 5, .. }
+  expect parse("{text}{each("\r\n", "\r")}dance") fails BadLine { number: 6, .. }
+}
+
 test "a policy has to be in range" {
   expect parse(each("lifetime 0s", "renewals -1", "renewals 1000001")) fails BadLine {
     number: 1,

@@ -17,7 +17,8 @@ type Parser {
 
 pub fn parse(text: Str) -> Scenario {
   var parser = Parser {}
-  for index, line in text.trim_prefix("\u{feff}").lines() {
+  plain = text.trim_prefix("\u{feff}").replace("\r\n", "\n").replace("\r", "\n")
+  for index, line in plain.lines() {
     parser.read_line(line) catch e { fail BadLine { number: index + 1, problem: e.text } }
   }
 

@@ -20,6 +20,22 @@ test "$(grep -c '  visible ' out)" = 100000
 test "$(grep -c '  withdrawn ' out)" = 100000
 test "$(grep -c '^  nothing$' out)" = 10
 
+# 20,000 listings whose adoptions are noted by ten sites that never got them. Five are then linked
+# to the poster and withdraw them all, and the others keep their notes to the last second.
+awk 'BEGIN {
+  print "nodes shelter"
+  for (i = 0; i < 20000; i++) print "post shelter pet" i
+  for (n = 0; n < 10; n++) {
+    print "nodes n" n
+    for (i = 0; i < 20000; i++) print "adopt n" n, "pet" i
+  }
+  for (n = 0; n < 5; n++) print "link shelter n" n, "1m"
+  print "wait 56d3h59m59s\nshow\nwait 1s"
+}' | timeout 20 "$PROGRAM" run - > out
+test "$(grep -c " withdraws pet.*'s listing from shelter" out)" = 100000
+test "$(grep -c '  noted ' out)" = 100000
+test "$(grep -c " 56d4h .* forgets pet.*'s adoption" out)" = 100000
+
 # 10,000 sites around a hub, each with its own delay and clock, so that few things coincide.
 awk 'BEGIN {
   for (i = 0; i < 10000; i++) print "nodes n" i "\nclock n" i, (i * 37) % 7200 - 3600 "s"

@@ -36,6 +36,18 @@ pub type Cluster {
     }
   }
 
+  // Once its staff have told it of an adoption, a node never shows that listing, if its clock and
+  // the poster's have been good.
+  claim every site in @sites {
+    every id in site.told_adopted {
+      if has_good_clocks(@sites, site, id)
+          and site.node.records.get(id) is some(held)
+          and held.status is :listed {
+        @now + site.skew >= held.listing.expires
+      }
+    }
+  }
+
   // A live listing that has reached a node is shown there until it expires or the node hears of its
   // withdrawal, if that node's clock and the poster's have been good.
   claim every site in @sites {
@@ -62,6 +74,20 @@ pub type Cluster {
     }
   }
 
+  // Whatever the clocks do, a note is never changed, and only a withdrawal or its deadline ends it.
+  claim every method {
+    every at, site in old @sites {
+      every id, note in site.node.notes {
+        if @sites[at].node.notes.has(id) {
+          @sites[at].node.notes.get(id) == note
+        } else {
+          (@sites[at].node.records.get(id) is some(held) and held.status is not :listed)
+            or @now + site.skew >= note_deadline(@policy, note)
+        }
+      }
+    }
+  }
+
   // Renewals run out, and each adds at most one lifetime to what the post asked for.
   claim every record in @issued { record.listing.renewals <= @policy.renewals }
   claim every first in @issued {
@@ -82,12 +108,15 @@ pub type Cluster {
     every _, held in site.node.records { @issued.has(held) }
   }
 
-  // A withdrawal only ever comes from an adoption, and only `adopt` records one.
+  // A withdrawal or a note only ever comes from an adoption, and only `adopt` records one.
   claim every record in @issued {
     if record.status is not :listed { @adopted.has(record.listing.id) }
   }
   claim every site in @sites {
     every id in site.heard_withdrawn { @adopted.has(id) }
+  }
+  claim every site in @sites {
+    every id, _ in site.node.notes { @adopted.has(id) and site.told_adopted.has(id) }
   }
   claim every method except [adopt] { @adopted == old @adopted }
 
@@ -100,6 +129,11 @@ pub type Cluster {
       every id in site.heard_withdrawn { @sites[at].heard_withdrawn.has(id) }
     }
   }
+  claim every method {
+    every at, site in old @sites {
+      every id in site.told_adopted { @sites[at].told_adopted.has(id) }
+    }
+  }
   claim every method except [set_skew] {
     every at, site in old @sites { @sites[at].has_kept_time == site.has_kept_time }
   }
@@ -109,7 +143,7 @@ pub type Cluster {
     }
   }
 
-  // The rest says why the first two claims go on holding.
+  // The rest says why the first three claims go on holding.
   claim every at, site in @sites { site.node.id == at and site.node.policy == @policy }
   claim every site in @sites {
     if site.has_kept_time { -@policy.clock_error <= site.skew <= @policy.clock_error }
@@ -124,6 +158,11 @@ pub type Cluster {
     every listing in site.seen_live.keys() {
       listing.id.poster < @sites.size
         and listing.id.serial < @sites[listing.id.poster].node.next_serial
+    }
+  }
+  claim every site in @sites {
+    every id in site.told_adopted {
+      id.poster < @sites.size and id.serial < @sites[id.poster].node.next_serial
     }
   }
 
@@ -155,6 +194,33 @@ pub type Cluster {
           or any record in @issued {
             record.listing.id == id and last_expiry(@policy, record) + @policy.clock_error <= @now
           }
+      }
+    }
+  }
+
+  // With good clocks, the time of a note puts a limit on each version of its listing.
+  claim every site in @sites {
+    every id, note in site.node.notes {
+      every record in @issued {
+        if record.listing.id == id and has_good_clocks(@sites, site, id) {
+          record.listing.expires <= noted_expiry(@policy, note, record.listing.renewals)
+        }
+      }
+    }
+  }
+
+  // So an adoption leaves a withdrawal or a note for as long as it matters. Only a poster that has
+  // forgotten its listing needs neither, since it never takes it back.
+  claim every site in @sites {
+    every id in site.told_adopted {
+      every record in @issued {
+        if record.listing.id == id and has_good_clocks(@sites, site, id) {
+          site.heard_withdrawn.has(id)
+            or site.node.notes.has(id)
+            or (not site.node.records.has(id)
+              and (id.poster == site.node.id
+                or record.listing.expires + @policy.clock_error <= @now))
+        }
       }
     }
   }
@@ -222,6 +288,11 @@ spec fn has_good_clocks(sites: [Site], site: Site, id: ListingId) -> Bool {
 spec fn last_expiry(policy: Policy, record: Record) -> Int {
   if record.status is :confirmed { return record.listing.expires }
   record.listing.expires + (policy.renewals - record.listing.renewals) * policy.lifetime
+}
+
+// The latest that a noted listing can expire after so many renewals, if both clocks are good.
+spec fn noted_expiry(policy: Policy, note: Note, renewals: Int) -> Int {
+  note.made_at + 2 * policy.clock_error + policy.lifetime + renewals * policy.lifetime
 }
 
 pub fn Cluster.new(policy: Policy, size: Size) -> Cluster {
@@ -314,8 +385,8 @@ pub fn Cluster.adopt(edit self, at: NodeId, id: ListingId, animal: Str) -> Entry
 
   claim @adopted == if succeeds { (old @adopted).with_key(id) } else { old @adopted }
 
-  @sites[at].told_adopted.add(id)
   clock = @clock(at)
+  @sites[at].told_adopted.add(id)
   entry = @sites[at].node.adopt(id, animal, clock)
   if entry is :record(withdrawal) {
     @issued.add(withdrawal)
@@ -335,7 +406,23 @@ pub fn Cluster.deliver(edit self, at: NodeId, message: Record) -> Receipt {
   }
 
   clock = @clock(at)
+  spec before = @sites[at].node
+  spec sites_before = @sites
+  spec issued_before = @issued
   receipt = @sites[at].node.receive(message, clock)
+  prove every id, note in @sites[at].node.notes { before.notes.get(id) == note }
+  prove if receipt is :stored(record) {
+    any earlier in @issued { earlier.listing == record.listing }
+  }
+
+  prove every id, held in before.records {
+    if held.status is :listed
+        and @sites[at].node.records.get(id) is some(kept)
+        and kept.status is :listed {
+      kept.listing.expires >= held.listing.expires
+    }
+  }
+
   if receipt is :stored(record) { @issued.add(record) }
   if message.is_withdrawal() or (receipt is :stored(record) and record.is_withdrawal()) {
     @sites[at].heard_withdrawn.add(message.listing.id)
@@ -343,6 +430,21 @@ pub fn Cluster.deliver(edit self, at: NodeId, message: Record) -> Receipt {
 
   if message.is_visible(clock) {
     @sites[at].seen_live = proof_only(@sites[at].seen_live.with_key(message.listing))
+  }
+
+  prove every other, site in @sites {
+    site.has_kept_time == sites_before[other].has_kept_time
+      and every id, note in site.node.notes { sites_before[other].node.notes.get(id) == note }
+  }
+
+  prove every site in @sites {
+    every id, note in site.node.notes {
+      every record in issued_before {
+        if record.listing.id == id and has_good_clocks(@sites, site, id) {
+          record.listing.expires <= noted_expiry(@policy, note, record.listing.renewals)
+        }
+      }
+    }
   }
 
   receipt

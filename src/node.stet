@@ -220,6 +220,13 @@ pub fn Node.receive(edit self, message: Record, clock: Time) -> Receipt {
     record == message and not (held is some(earlier) and earlier.status is not :listed)
   }
 
+  // What's stored takes the place of any note, and is never a new version.
+  claim if result is :stored(record) {
+    not @notes.has(id)
+      and (record.listing == message.listing
+        or (held is some(own) and record.listing == own.listing))
+  }
+
   // The receipt is true, and other listings are left alone.
   claim match result {
     :stored(record) => @records.get(id) == record and differs_only_at(old self, self, id)
@@ -237,7 +244,7 @@ pub fn Node.receive(edit self, message: Record, clock: Time) -> Receipt {
   }
 
   // With a version to go by, a note can become a withdrawal that other nodes can use.
-  if @notes.swap_remove(message.listing.id) is not none and not message.is_withdrawal() {
+  if @notes.has(message.listing.id) and not message.is_withdrawal() {
     return :stored(@store(Record { listing: message.listing, status: :reported }))
   }
 
@@ -321,6 +328,7 @@ fn Node.open_listing(self, id: ListingId) -> Listing {
 }
 
 fn Node.store(edit self, take record: Record) -> Record {
+  @notes.swap_remove(record.listing.id)
   @records[record.listing.id] = record
   record
 }

@@ -1,40 +1,43 @@
 # Notes
 
 ## Open questions
-- **Who may record an adoption?** The spec keeps only renewal for the poster. So any node that holds
-  a listing may withdraw it, even while its poster is unreachable and goes on renewing.
-- **Should a site be able to record an adoption once its own copy is gone?** It's refused. So a site
-  that was cut off until its copy expired can get a renewal later, and show an animal that its own
-  staff know was adopted. It could instead remember the adoption for as long as any listing can
-  last.
-- **Can an animal be posted twice?** Not under one name in a scenario, even if the first post was
-  refused. Under another name it's a new listing, which no earlier withdrawal covers.
-- **What are the renewal rules?** A listing can be renewed a fixed number of times, only before it
-  expires, and for at most the longest lifetime from that moment. Without a fixed number, a
-  withdrawal that the poster hasn't heard of could never be forgotten.
-- **What survives a crash?** All that the node has recorded: each step counts as saved before
-  anything is sent. A lost disk isn't simulated.
-- **Can a node lie?** No. Messages are lost, delayed, reordered and replayed, but never forged, and
-  all nodes share one policy. A real network would need posters to sign their listings.
-- **Does rule 6 hold when a clock breaks its limit?** Not always. A site turns away a listing that
-  seems to last too long, and a clock that jumps far ahead makes it forget one that's still live.
-  A poster that forgets its own listing that way can no longer renew or withdraw it. The spec
-  promises nothing for such clocks, so these stay.
+None.
 
 ## Rules that must always hold
-1. Once a site has heard that an animal was adopted, it never shows that listing again, even after
-   it forgets the withdrawal, as long as its clock stays within the stated error.
+1. Once a site has made or received a withdrawal, it never shows that listing again, even after it
+   forgets the withdrawal, as long as its own clock stays within the stated error.
 2. Passing a listing along never extends its life.
 3. Only the original poster can renew a listing.
 4. No site shows a listing once its own clock has reached the expiry.
 5. Every withdrawal can be forgotten, at a time that the site works out for itself.
-6. A live listing that reaches a site is shown there, unless it was withdrawn, and stays shown until
-   it expires or is withdrawn.
+6. While its clock and the poster's are good, a site shows a live listing that reaches it, unless it
+   was withdrawn or its adoption noted there, and goes on until it expires or is withdrawn.
 7. A withdrawal only ever comes from an adoption that someone recorded.
 8. A post, renewal or adoption that keeps to the rules is accepted. A post or a renewal expires at
    the poster's clock plus the span asked for, which is at most the longest lifetime.
+9. A site that has noted an adoption never shows that listing afterwards, even once the note is
+   forgotten, while its clock and the poster's stay within their error.
+10. Every note is gone by the deadline that it was made with, and nothing moves that later. A site
+    that's down then forgets it as it restarts.
 
 ## Other rules
+- Any site may record an adoption, even while the poster is unreachable, and it's final.
+- A name is posted once in a scenario, even if that post was refused. Under another name an animal
+  is a new listing, which no earlier withdrawal or note covers.
+- Renewals are capped, or a withdrawal that the poster hasn't heard of could never be forgotten.
+- A crash keeps a node's records and notes: each step counts as saved before anything is sent.
+- Nodes don't lie. Messages are lost, delayed, reordered and replayed, but never forged, and all
+  nodes share one policy.
+- A poster whose clock jumps far ahead may lose its listing, and can then neither renew nor withdraw
+  it. Any other site may lose a live listing the same way, until it arrives again.
+- `adopt` is refused with "it has no such listing" at a poster that has forgotten its listing, and
+  anywhere if the post was refused.
+- A second `adopt` is refused with "the listing was withdrawn" while the site holds the withdrawal
+  or a note. Once that's forgotten, any site but the poster makes a new note.
+- A message that a site would have ignored without its note is ignored for the same reason, and
+  leaves the note.
+- A reappearance's closing line blames the site's own clock if that broke its limit at any time in
+  the run, and otherwise the poster's.
 - A renewal has to move the expiry later.
 - A node refuses a listing that expires more than the longest lifetime plus twice the clock error
   ahead of its own clock.

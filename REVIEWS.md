@@ -18,7 +18,8 @@ codes and records that are never forgotten, and found none. Both bugs are about 
    without the `clock` lines, 0.4 s, since they change almost nothing.
 
 ### For the owner to decide
-Each of these was tried. The spec doesn't rule any of them out.
+Each of these was tried. The spec doesn't rule any of them out. The owner has since had the first
+mended, along with `#` inside a word and bare CR line endings, and the rest stay as built.
 
 - **A site that's been cut off for weeks can't record an adoption.** Its copy expires and is
   forgotten, while the poster renews. `adopt` is then refused with "it has no such listing", and

@@ -410,6 +410,8 @@ pub fn Cluster.deliver(edit self, at: NodeId, message: Record) -> Receipt {
   spec sites_before = @sites
   spec issued_before = @issued
   receipt = @sites[at].node.receive(message, clock)
+
+  // A delivery makes no note and no new version, and never shortens a listing.
   prove every id, note in @sites[at].node.notes { before.notes.get(id) == note }
   prove if receipt is :stored(record) {
     any earlier in @issued { earlier.listing == record.listing }
@@ -432,6 +434,7 @@ pub fn Cluster.deliver(edit self, at: NodeId, message: Record) -> Receipt {
     @sites[at].seen_live = proof_only(@sites[at].seen_live.with_key(message.listing))
   }
 
+  // So every note that's left still limits the versions of its listing.
   prove every other, site in @sites {
     site.has_kept_time == sites_before[other].has_kept_time
       and every id, note in site.node.notes { sites_before[other].node.notes.get(id) == note }

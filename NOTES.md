@@ -5,37 +5,51 @@ None.
 
 ## Rules that must always hold
 1. Once a site has made or received a withdrawal, it never shows that listing again, even after it
-   forgets the withdrawal, as long as its own clock stays within the stated error.
+   forgets the withdrawal or a later listing replaces it, as long as its own clock stays within the
+   stated error.
 2. Passing a listing along never extends its life.
-3. Only the original poster can renew a listing.
+3. Only the original poster can renew a listing, or list its animal again.
 4. No site shows a listing once its own clock has reached the expiry.
 5. Every withdrawal can be forgotten, at a time that the site works out for itself.
 6. While its clock and the poster's are good, a site shows a live listing that reaches it, unless it
-   was withdrawn or its adoption noted there, and goes on until it expires or is withdrawn.
+   was withdrawn or its adoption noted there, and goes on until it expires or is withdrawn. But a
+   record of a later listing of the animal displaces it.
 7. A withdrawal only ever comes from an adoption that someone recorded.
-8. A post, renewal or adoption that keeps to the rules is accepted. A post or a renewal expires at
-   the poster's clock plus the span asked for, which is at most the longest lifetime.
-9. A site that has noted an adoption never shows that listing afterwards, even once the note is
-   forgotten, while its clock and the poster's stay within their error.
+8. A post, renewal, relisting, return or adoption that keeps to the rules is accepted. All but an
+   adoption expire at the poster's clock plus the span asked for, which is at most the longest
+   lifetime.
+9. Once staff record an adoption, their site never shows any listing of that animal made before it,
+   even once the note is forgotten, while its clock and the poster's stay within their error.
 10. Every note is gone by the deadline that it was made with, and nothing moves that later. A site
-    that's down then forgets it as it restarts.
+    that's down then forgets it as it restarts. A second `adopt` replaces it with a new note.
+11. With good clocks, an adoption recorded more than 4 × clock error before a `return` never takes
+    down the new stay.
+12. A site holds at most one record of an animal, so it never shows it twice at once.
 
 ## Other rules
-- Any site may record an adoption, even while the poster is unreachable, and it's final.
+- Any site may record an adoption, even while the poster is unreachable. It ends the animal's
+  whole stay, and only a `return` begins another.
 - A name is posted once in a scenario, even if that post was refused. Under another name an animal
-  is a new listing, which no earlier withdrawal or note covers.
+  is a different one, which no earlier withdrawal or note covers.
 - Renewals are capped, or a withdrawal that the poster hasn't heard of could never be forgotten.
 - A crash keeps a node's records and notes: each step counts as saved before anything is sent.
 - Nodes don't lie. Messages are lost, delayed, reordered and replayed, but never forged, and all
   nodes share one policy.
 - A poster whose clock jumps far ahead may lose its listing, and can then neither renew nor withdraw
-  it. Any other site may lose a live listing the same way, until it arrives again.
+  it, but can list the animal again. Any other site may lose a live listing the same way, until it
+  arrives again.
 - `adopt` is refused with "it has no such listing" at a poster that has forgotten its listing, and
-  anywhere if the post was refused.
-- A second `adopt` is refused with "the listing was withdrawn" while the site holds the withdrawal
-  or a note. Once that's forgotten, any site but the poster makes a new note.
-- A message that a site would have ignored without its note is ignored for the same reason, and
-  leaves the note.
+  anywhere if the post was refused. At a poster that holds a withdrawal, it's refused with "the
+  listing was withdrawn".
+- Only a withdrawal that the poster held stops a `relist`. A refused `adopt` doesn't, and nor does a
+  withdrawal that the poster ignored.
+- A message is about an earlier or a later listing than the record that the site holds. A site with
+  no record, even the poster, never says "it knows of a later listing".
+- A message that a site would have ignored without its note is ignored for the same reason.
+- When a clock's jump or a restart makes both a record and its note due, the record is forgotten
+  first, whichever deadline was earlier.
+- Showing a listing is a reappearance only if the site made or received that listing's withdrawal,
+  or recorded an adoption after it was made. Within one second, the order of the steps decides.
 - A reappearance's closing line blames the site's own clock if that broke its limit at any time in
   the run, and otherwise the poster's.
 - A renewal has to move the expiry later.
@@ -56,4 +70,5 @@ None.
 - Crashing a node that's down, or cutting a link that isn't there, does nothing. Restarting a node
   that's up just makes it catch up.
 - Every node exists from the start of a scenario, wherever its `nodes` line is.
-- The report leaves out a peer's message that says only what the node knew already.
+- The report leaves out a peer's message that says only what the node knew already. It does print
+  one that's ignored for being about an earlier listing.

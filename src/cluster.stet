@@ -2,7 +2,7 @@
 // who has heard what. Any record that a node ever made can be delivered to any node, at any time
 // and any number of times, so this covers whatever a network might do.
 import ./node { Entry, Node, Receipt, is_fair_adoption, is_fair_renewal }
-import ./records { Listing, ListingId, NodeId, Note, Policy, Record, deadline, note_deadline }
+import ./records { Listing, AnimalId, NodeId, Note, Policy, Record, deadline, note_deadline }
 import ./times { Span, Time, max_span }
 
 // How far a clock is ahead of the true time.
@@ -13,8 +13,8 @@ pub data Site {
   node: Node,
   skew: Skew = 0,
   has_kept_time: Bool = true,  // Its clock has always been within the policy's error.
-  heard_withdrawn: Set<ListingId> = Set(),
-  told_adopted: Set<ListingId> = Set(),  // by its own staff, whatever it answered
+  heard_withdrawn: Set<AnimalId> = Set(),
+  told_adopted: Set<AnimalId> = Set(),  // by its own staff, whatever it answered
 
   // Every version that it made, or that reached it before its clock said that it had expired.
   seen_live: ProofOnly<SpecSet<Listing>> = proof_only(SpecSet<Listing>()),
@@ -25,7 +25,7 @@ pub type Cluster {
   pub readonly now: Time = 0,
   pub readonly sites: List<Site>,
   issued: Set<Record> = Set(),  // every record that any node has made
-  adopted: ProofOnly<SpecSet<ListingId>> = proof_only(SpecSet<ListingId>()),
+  adopted: ProofOnly<SpecSet<AnimalId>> = proof_only(SpecSet<AnimalId>()),
 }
   // A node whose clock has been good never shows a listing whose withdrawal it has heard of.
   claim every site in @sites {
@@ -275,12 +275,12 @@ pub proof fn nothing_is_kept_forever(cluster: Cluster, first: Record, at: NodeId
 }
 
 // Whether a node holds a version of the listing that it will show until its clock reads `expiry`.
-spec fn holds_until(node: Node, id: ListingId, expiry: Int) -> Bool {
+spec fn holds_until(node: Node, id: AnimalId, expiry: Int) -> Bool {
   node.records.get(id) is some(held) and held.status is :listed and held.listing.expires >= expiry
 }
 
 // Whether a site's clock has always been good, and so has that of a listing's poster.
-spec fn has_good_clocks(sites: [Site], site: Site, id: ListingId) -> Bool {
+spec fn has_good_clocks(sites: [Site], site: Site, id: AnimalId) -> Bool {
   site.has_kept_time and id.poster < sites.size and sites[id.poster].has_kept_time
 }
 
@@ -297,7 +297,7 @@ spec fn noted_expiry(policy: Policy, note: Note, renewals: Int) -> Int {
 
 pub fn Cluster.new(policy: Policy, size: Size) -> Cluster {
   claim every site in result.sites { site.has_kept_time }
-  claim every id: ListingId { not result.adopted.has(id) }
+  claim every id: AnimalId { not result.adopted.has(id) }
 
   Cluster { policy, sites: List.filled_by(size, id => Site { node: Node(id, policy) }) }
 }
@@ -306,7 +306,7 @@ pub fn Cluster.clock(self, at: NodeId) -> Time { @now + @sites[at].skew }
 
 // Whether a node is showing a listing whose withdrawal it has heard of, or whose adoption it was
 // told of.
-pub fn Cluster.has_reappeared(self, at: NodeId, id: ListingId) -> Bool {
+pub fn Cluster.has_reappeared(self, at: NodeId, id: AnimalId) -> Bool {
   claim if @sites[at].has_kept_time and @sites[at].heard_withdrawn.has(id) { not result }
   claim if has_good_clocks(@sites, @sites[at], id) { not result }
 
@@ -355,7 +355,7 @@ pub fn Cluster.post(edit self, at: NodeId, animal: Str, lifetime: Span) -> Recor
   record
 }
 
-pub fn Cluster.renew(edit self, at: NodeId, id: ListingId, lifetime: Span) -> Record {
+pub fn Cluster.renew(edit self, at: NodeId, id: AnimalId, lifetime: Span) -> Record {
   claim succeeds == is_fair_renewal(old @sites[at].node, id, lifetime, @now + @sites[at].skew)
   claim if succeeds {
     result.listing.expires == @now + @sites[at].skew + lifetime
@@ -372,7 +372,7 @@ pub fn Cluster.renew(edit self, at: NodeId, id: ListingId, lifetime: Span) -> Re
   record
 }
 
-pub fn Cluster.adopt(edit self, at: NodeId, id: ListingId, animal: Str) -> Entry {
+pub fn Cluster.adopt(edit self, at: NodeId, id: AnimalId, animal: Str) -> Entry {
   // A note only outlasts a listing that has been posted already.
   require id.poster < @sites.size, id.serial < @sites[id.poster].node.next_serial
 
@@ -453,7 +453,7 @@ pub fn Cluster.deliver(edit self, at: NodeId, message: Record) -> Receipt {
   receipt
 }
 
-pub fn Cluster.forget_if_due(edit self, at: NodeId, id: ListingId) -> Bool {
+pub fn Cluster.forget_if_due(edit self, at: NodeId, id: AnimalId) -> Bool {
   claim result
     == (old @sites[at].node.records.get(id) is some(held)
       and @now + @sites[at].skew >= deadline(@policy, held))
@@ -463,7 +463,7 @@ pub fn Cluster.forget_if_due(edit self, at: NodeId, id: ListingId) -> Bool {
   @sites[at].node.forget_if_due(id, clock)
 }
 
-pub fn Cluster.forget_note_if_due(edit self, at: NodeId, id: ListingId) -> Note? {
+pub fn Cluster.forget_note_if_due(edit self, at: NodeId, id: AnimalId) -> Note? {
   claim (result is not none)
     == (old @sites[at].node.notes.get(id) is some(note)
       and @now + @sites[at].skew >= note_deadline(@policy, note))

@@ -2,7 +2,7 @@ import random
 
 // The numbers are tiny, so that random steps often land exactly on a deadline.
 const policy = Policy { lifetime: 4, renewals: 2, clock_error: 1 }
-const biscuit = ListingId { poster: 0, serial: 0 }
+const biscuit = AnimalId { poster: 0, serial: 0 }
 
 // Takes random steps on three nodes, and returns whether a withdrawn listing came back. It keeps
 // its own account of who has heard what, and checks the cluster's against them.

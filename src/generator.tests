@@ -1,6 +1,6 @@
 // Whole random scenarios, from their text to their events.
 import ./parser
-import ./records { ListingId, NodeId, Record }
+import ./records { AnimalId, NodeId, Record }
 import ./simulation { Simulation }
 
 type FewNodes = Int where 2 <= it <= 6
@@ -15,7 +15,7 @@ fn Simulation.visible(self, at: NodeId) -> Set<Record> {
 fn has_reappearance(options: Options) -> Bool {
   scenario = parser.parse(generate(options))
   var simulation = Simulation(scenario.policy, options.nodes)
-  var heard = Set<(NodeId, ListingId)>(), reported = Set<(NodeId, ListingId)>()
+  var heard = Set<(NodeId, AnimalId)>(), reported = Set<(NodeId, AnimalId)>()
   for step in scenario.steps {
     for event in simulation.run(step) {
       match event.what {

@@ -2,7 +2,7 @@
 // every node looks at every record each second. It must share no code with what it checks.
 import random
 import ./node { Receipt, Refusal }
-import ./records { Listing, ListingId, NodeId, Note, Policy, Record, Renewals }
+import ./records { Listing, AnimalId, NodeId, Note, Policy, Record, Renewals }
 import ./scenario { Action, Step }
 import ./simulation { Event, Happening, Simulation }
 
@@ -26,7 +26,7 @@ type Model {
   now: Int = 0,
   sites: List<Site> = List.filled(size, Site {}),
   delays: Map<(NodeId, NodeId), Int> = Map(),
-  ids: Map<Text, ListingId> = Map(),
+  ids: Map<Text, AnimalId> = Map(),
   in_flight: List<Letter> = [],
   ever_sent: Set<Record> = Set(),
   events: List<Event> = [],
@@ -153,7 +153,7 @@ fn Model.record_for(self, at: NodeId, action: Action) -> Record {
   match action {
     :post(animal, span) => {
       if span == 0 or span > @policy.lifetime { fail Refusal.bad_lifetime }
-      id = ListingId { poster: at, serial: @sites[at].posts }
+      id = AnimalId { poster: at, serial: @sites[at].posts }
       listing = Listing { id, animal, renewals: 0, expires: @clock(at) + span }
       Record { listing, status: :listed }
     }

@@ -1,6 +1,6 @@
 // The simulated network: links with delays, the messages on their way, and a tape of all that it
 // has carried, for replays.
-import ./records { ListingId, NodeId, Record }
+import ./records { AnimalId, NodeId, Record }
 import ./times { Span, Time }
 
 pub data Message { from: NodeId, to: NodeId, record: Record, arrives: Time, number: Int }
@@ -9,7 +9,7 @@ pub type Network {
   delays: List<Map<NodeId, Span>>,  // each node's links, by the node at the other end
   in_flight: Heap<Message> = Heap(),
   sent_count: Int = 0,
-  tape: Map<ListingId, Set<Record>> = Map(),
+  tape: Map<AnimalId, Set<Record>> = Map(),
 }
 
 pub fn Network.new(size: Size) -> Network {
@@ -46,6 +46,6 @@ pub fn Network.take_arrived(edit self, now: Time) -> Message? {
 }
 
 // Each different record of a listing that was ever sent, oldest first.
-pub fn Network.carried(self, id: ListingId) -> List<Record> { @tape.get(id)?.keys() else [] }
+pub fn Network.carried(self, id: AnimalId) -> List<Record> { @tape.get(id)?.keys() else [] }
 
 fn arrives_first(a: Message, b: Message) -> Bool { (a.arrives, a.number) < (b.arrives, b.number) }

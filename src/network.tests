@@ -1,6 +1,6 @@
 import ./records { Listing, Status }
 
-const id = ListingId { poster: 0, serial: 0 }
+const id = AnimalId { poster: 0, serial: 0 }
 
 fn biscuit(status: Status) -> Record {
   Record { listing: Listing { id, animal: "Biscuit", renewals: 0, expires: 100 }, status }

@@ -1,14 +1,14 @@
 // The rules that each node follows. A node never sees the true time, only its own clock, which the
 // caller passes in. The caller has to save the node after each change, before it sends anything.
-import ./records { Listing, ListingId, NodeId, Note, Policy, Record, deadline, note_deadline }
+import ./records { Listing, AnimalId, NodeId, Note, Policy, Record, deadline, note_deadline }
 import ./times { Span, Time }
 
 pub type Node {
   pub readonly id: NodeId,
   pub readonly policy: Policy,
   pub readonly next_serial: Int = 0,
-  pub readonly records: Map<ListingId, Record> = Map(),
-  pub readonly notes: Map<ListingId, Note> = Map(),
+  pub readonly records: Map<AnimalId, Record> = Map(),
+  pub readonly notes: Map<AnimalId, Note> = Map(),
 }
   claim every id, record in @records { record.listing.id == id }
 
@@ -43,7 +43,7 @@ pub type Entry = record(Record) | note(Note)
 
 // Whether a node has to accept a renewal: it's the poster, the listing is live and has a renewal
 // left, and the span is within the longest lifetime and moves the expiry later.
-pub spec fn is_fair_renewal(node: Node, id: ListingId, lifetime: Int, clock: Int) -> Bool {
+pub spec fn is_fair_renewal(node: Node, id: AnimalId, lifetime: Int, clock: Int) -> Bool {
   id.poster == node.id
     and lifetime <= node.policy.lifetime
     and node.records.get(id) is some(held)
@@ -54,14 +54,14 @@ pub spec fn is_fair_renewal(node: Node, id: ListingId, lifetime: Int, clock: Int
 
 // Whether a node has to accept an adoption: it holds the listing and not its withdrawal, or else
 // nothing of a listing that isn't its own.
-pub spec fn is_fair_adoption(node: Node, id: ListingId) -> Bool {
+pub spec fn is_fair_adoption(node: Node, id: AnimalId) -> Bool {
   if node.records.get(id) is some(held) { return held.status is :listed }
   id.poster != node.id and not node.notes.has(id)
 }
 
 // Whether a step has left every other listing's record and note as they were.
-spec fn differs_only_at(before: Node, after: Node, id: ListingId) -> Bool {
-  every other: ListingId {
+spec fn differs_only_at(before: Node, after: Node, id: AnimalId) -> Bool {
+  every other: AnimalId {
     other == id
       or (after.records.get(other) == before.records.get(other)
         and after.notes.get(other) == before.notes.get(other))
@@ -70,7 +70,7 @@ spec fn differs_only_at(before: Node, after: Node, id: ListingId) -> Bool {
 
 pub fn Node.new(id: NodeId, policy: Policy) -> Node { Node { id, policy } }
 
-pub fn Node.shows(self, id: ListingId, clock: Time) -> Bool {
+pub fn Node.shows(self, id: AnimalId, clock: Time) -> Bool {
   claim result
     == (@records.get(id) is some(held) and held.status is :listed and clock < held.listing.expires)
 
@@ -84,7 +84,7 @@ pub fn Node.post(edit self, animal: Str, lifetime: Span, clock: Time) -> Record 
   // The listing lasts for just the span that was asked for, and has all its renewals left.
   claim if succeeds {
     result.status is :listed
-      and result.listing.id == ListingId { poster: @id, serial: old @next_serial }
+      and result.listing.id == AnimalId { poster: @id, serial: old @next_serial }
       and result.listing.animal == animal
       and result.listing.renewals == 0
       and result.listing.expires == clock + lifetime
@@ -95,12 +95,12 @@ pub fn Node.post(edit self, animal: Str, lifetime: Span, clock: Time) -> Record 
   }
 
   expires = @expiry_after(lifetime, clock)
-  id = ListingId { poster: @id, serial: @next_serial }
+  id = AnimalId { poster: @id, serial: @next_serial }
   @next_serial += 1
   @store(Record { listing: Listing { id, animal, renewals: 0, expires }, status: :listed })
 }
 
-pub fn Node.renew(edit self, id: ListingId, lifetime: Span, clock: Time) -> Record {
+pub fn Node.renew(edit self, id: AnimalId, lifetime: Span, clock: Time) -> Record {
   claim succeeds == is_fair_renewal(old self, id, lifetime, clock)
   claim if fails { identical(self, old self) }
 
@@ -133,7 +133,7 @@ pub fn Node.renew(edit self, id: ListingId, lifetime: Span, clock: Time) -> Reco
 
 // Records an adoption. It works on a listing that has just expired too, since a node with a slower
 // clock may still be showing it. With no version to withdraw, it makes a note.
-pub fn Node.adopt(edit self, id: ListingId, animal: Str, clock: Time) -> Entry {
+pub fn Node.adopt(edit self, id: AnimalId, animal: Str, clock: Time) -> Entry {
   claim succeeds == is_fair_adoption(old self, id)
   claim if fails { identical(self, old self) } else { differs_only_at(old self, self, id) }
 
@@ -253,7 +253,7 @@ pub fn Node.receive(edit self, message: Record, clock: Time) -> Receipt {
 
 // Drops a listing's record if its time has come, and returns whether it did. It's safe to call this
 // late, or never.
-pub fn Node.forget_if_due(edit self, id: ListingId, clock: Time) -> Bool {
+pub fn Node.forget_if_due(edit self, id: AnimalId, clock: Time) -> Bool {
   claim result == (old @records.get(id) is some(held) and clock >= deadline(@policy, held))
   claim if result {
     not @records.has(id) and differs_only_at(old self, self, id)
@@ -268,7 +268,7 @@ pub fn Node.forget_if_due(edit self, id: ListingId, clock: Time) -> Bool {
 }
 
 // Drops a listing's note if its time has come, and returns what it dropped.
-pub fn Node.forget_note_if_due(edit self, id: ListingId, clock: Time) -> Note? {
+pub fn Node.forget_note_if_due(edit self, id: AnimalId, clock: Time) -> Note? {
   claim if old @notes.get(id) is some(note) and clock >= note_deadline(@policy, note) {
     result == note
       and not @notes.has(id)
@@ -321,7 +321,7 @@ fn Node.expiry_after(self, lifetime: Span, clock: Time) -> Time {
   clock + lifetime
 }
 
-fn Node.open_listing(self, id: ListingId) -> Listing {
+fn Node.open_listing(self, id: AnimalId) -> Listing {
   record = @records.get(id) else fail Refusal.unknown
   if record.is_withdrawal() { fail Refusal.withdrawn }
   record.listing

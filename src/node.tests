@@ -1,7 +1,7 @@
 import ./times { day, hour }
 
 const policy = Policy { lifetime: 14 * day, renewals: 2, clock_error: hour }
-const biscuit = ListingId { poster: 0, serial: 0 }
+const biscuit = AnimalId { poster: 0, serial: 0 }
 
 // Returns a shelter that posted Biscuit at time 0 for 14 days, and the record that it sent.
 fn posted() -> (Node, Record) {
@@ -11,7 +11,7 @@ fn posted() -> (Node, Record) {
 }
 
 // Records an adoption at a node that's expected to hold the listing.
-fn Node.withdraw(edit self, id: ListingId) -> Record {
+fn Node.withdraw(edit self, id: AnimalId) -> Record {
   :record(withdrawal) = @adopt(id, "Biscuit", 0) else panic("it made a note")
   withdrawal
 }

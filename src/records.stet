@@ -15,12 +15,12 @@ pub data Policy {
 pub type NodeId = Size
 
 // A poster never uses a serial number twice.
-pub data ListingId { poster: NodeId, serial: Int }
+pub data AnimalId { poster: NodeId, serial: Int }
 
-pub ListingId is Ordered
+pub AnimalId is Ordered
 
 // One version of a listing. A renewal makes a new version with the same id.
-pub data Listing { id: ListingId, animal: Text, renewals: Renewals, expires: Time }
+pub data Listing { id: AnimalId, animal: Text, renewals: Renewals, expires: Time }
 
 pub type Status =
   | listed
@@ -32,7 +32,7 @@ pub data Record { listing: Listing, status: Status }
 
 // An adoption at a node that had no version of the listing to withdraw. It isn't a Record, so it
 // can't be sent.
-pub data Note { id: ListingId, animal: Text, made_at: Time }
+pub data Note { id: AnimalId, animal: Text, made_at: Time }
 
 pub fn Record.is_withdrawal(self) -> Bool { @status is not :listed }
 

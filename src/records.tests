@@ -3,7 +3,7 @@ import ./times { day, hour }
 const policy = Policy { lifetime: 14 * day, renewals: 3, clock_error: hour }
 
 fn biscuit(status: Status, renewals: Renewals) -> Record {
-  id = ListingId { poster: 0, serial: 0 }
+  id = AnimalId { poster: 0, serial: 0 }
   Record { listing: Listing { id, animal: "Biscuit", renewals, expires: 20 * day }, status }
 }
 

@@ -3,7 +3,7 @@ import sorted { SortedSet }
 import ./cluster { Cluster }
 import ./network { Network }
 import ./node { Entry, Receipt, Refusal }
-import ./records { Listing, ListingId, NodeId, Note, Policy, Record }
+import ./records { Listing, AnimalId, NodeId, Note, Policy, Record }
 import ./scenario { Action, Replayed, Step }
 import ./times { Time }
 
@@ -23,14 +23,14 @@ pub type Happening =
   | reappeared(Listing)
 
 // A reading of a node's own clock at which to look at a listing again.
-type Timer { due: Time, id: ListingId }
+type Timer { due: Time, id: AnimalId }
 
 // The machine that a node runs on.
 type Host {
   is_up: Bool = true,
   timers: Heap<Timer> = Heap(),
-  showing: Set<ListingId> = Set(),
-  hidden: SortedSet<(Time, ListingId)> = SortedSet(),  // expired listings, by their expiry
+  showing: Set<AnimalId> = Set(),
+  hidden: SortedSet<(Time, AnimalId)> = SortedSet(),  // expired listings, by their expiry
 }
 
 pub type Simulation {
@@ -41,7 +41,7 @@ pub type Simulation {
   // The true time of each running node's next timer. One that's out of date wakes it for nothing.
   alarms: SortedSet<(Time, NodeId)> = SortedSet(),
 
-  ids: Map<Text, ListingId> = Map(),  // by the animal's name
+  ids: Map<Text, AnimalId> = Map(),  // by the animal's name
   events: List<Event> = [],
 }
 
@@ -105,7 +105,7 @@ fn Simulation.carry_out(edit self, at: NodeId, action: Action) -> Entry {
   }
 }
 
-fn Simulation.id_of(self, animal: Str) -> ListingId { @ids.get(animal) else fail Refusal.unknown }
+fn Simulation.id_of(self, animal: Str) -> AnimalId { @ids.get(animal) else fail Refusal.unknown }
 
 fn Simulation.restart(edit self, at: NodeId) {
   @hosts[at].is_up = true
@@ -174,7 +174,7 @@ fn Simulation.display(edit self, at: NodeId, listing: Listing) {
 }
 
 // Brings one record or note up to date with its node's clock.
-fn Simulation.review(edit self, at: NodeId, id: ListingId) {
+fn Simulation.review(edit self, at: NodeId, id: AnimalId) {
   if @cluster.forget_note_if_due(at, id) is some(note) { return @log(at, :forgot_note(note)) }
   record = @cluster.sites[at].node.records.get(id) else return  // An old timer can outlive it.
   if not @cluster.sites[at].node.shows(id, @cluster.clock(at)) {
@@ -227,7 +227,7 @@ fn Simulation.next_stop(self, end: Time) -> Time {
   if @alarms.first() is some((time, _)) { min(time, next) } else { next }
 }
 
-fn Simulation.set_timer(edit self, at: NodeId, id: ListingId, due: Time) {
+fn Simulation.set_timer(edit self, at: NodeId, id: AnimalId, due: Time) {
   @hosts[at].timers.push(Timer { due, id }, is_due_first)
 }
 

@@ -2,7 +2,7 @@ import ./records { Status }
 import ./times { day, hour }
 
 const policy = Policy { lifetime: 14 * day, renewals: 2, clock_error: hour }
-const biscuit = ListingId { poster: 0, serial: 0 }
+const biscuit = AnimalId { poster: 0, serial: 0 }
 
 // Three nodes in a row, of which the first has posted Biscuit.
 fn chain() -> Simulation {

@@ -74,15 +74,14 @@ pub type Cluster {
     }
   }
 
-  // Whatever the clocks do, a note is never changed, and only a withdrawal or its deadline ends it.
-  claim every method {
+  // Whatever the clocks do, only another adoption changes a note, and only its deadline ends it.
+  claim every method except [adopt] {
     every at, site in old @sites {
       every id, note in site.node.notes {
         if @sites[at].node.notes.has(id) {
           @sites[at].node.notes.get(id) == note
         } else {
-          (@sites[at].node.records.get(id) is some(held) and held.status is not :listed)
-            or @now + site.skew >= note_deadline(@policy, note)
+          @now + site.skew >= note_deadline(@policy, note)
         }
       }
     }
@@ -378,8 +377,11 @@ pub fn Cluster.adopt(edit self, at: NodeId, id: AnimalId, animal: Str) -> Entry 
 
   claim @sites[at].told_adopted.has(id)
   claim succeeds == is_fair_adoption(old @sites[at].node, id)
-  claim if succeeds and (old @sites[at].node.records).has(id) { @sites[at].heard_withdrawn.has(id) }
-  claim if succeeds and not (old @sites[at].node.records).has(id) {
+  claim if old @sites[at].node.records.get(id) is some(held) and held.status is :listed {
+    @sites[at].heard_withdrawn.has(id)
+  }
+
+  claim if at != id.poster {
     @sites[at].node.notes.get(id) is some(note) and note.made_at == @now + @sites[at].skew
   }
 
@@ -388,7 +390,7 @@ pub fn Cluster.adopt(edit self, at: NodeId, id: AnimalId, animal: Str) -> Entry 
   clock = @clock(at)
   @sites[at].told_adopted.add(id)
   entry = @sites[at].node.adopt(id, animal, clock)
-  if entry is :record(withdrawal) {
+  if entry.record is some(withdrawal) {
     @issued.add(withdrawal)
     @sites[at].heard_withdrawn.add(id)
   }

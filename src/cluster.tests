@@ -17,7 +17,7 @@ fn comes_back(seed: Int, max_skew: Int) -> Bool {
       4 => sent.push(cluster.renew(0, biscuit, rng.between(1, 4))) catch _ { continue }
       5 => {
         entry = cluster.adopt(at, biscuit, "Biscuit") catch _ { continue }
-        if entry is :record(withdrawal) { sent.push(withdrawal) }
+        if entry.record is some(withdrawal) { sent.push(withdrawal) }
         has_heard[at] = true
       }
       else => {
@@ -58,7 +58,7 @@ test "a noted listing comes back only if a clock, even the poster's, is beyond i
   cluster.set_skew(0, 1 + excess)
   cluster.set_skew(1, -1)
   listed = cluster.post(0, "Biscuit", 4)
-  expect cluster.adopt(1, biscuit, "Biscuit") is :note(_)
+  expect cluster.adopt(1, biscuit, "Biscuit").note is not none
 
   cluster.set_skew(1, 1)
   cluster.advance_to(6)

@@ -20,11 +20,13 @@ test "an adoption through a partner, from start to finish" with scenarios {
               0s  shelter  posts Biscuit, to show until 14d
               0s  partner  gets Biscuit's listing from shelter, to show until 14d
               3d  partner  withdraws Biscuit, to remember until 42d2h
+              3d  partner  notes Biscuit's adoption, to remember until 45d4h
              13d  shelter  renews Biscuit, to show until 27d
     --- At 13d ---
     shelter (clock 13d)
       Biscuit  visible  until 27d
     partner (clock 13d)
+      Biscuit  noted      forget at 45d4h = clock 3d + lifetime 14d + 2 renewals x 14d + 4 x clock error 1h
       Biscuit  withdrawn  forget at 42d2h = expiry 14d + 2 renewals x 14d + 2 x clock error 1h
 
              13d  partner  ignores Biscuit's renewal 1 from shelter: it remembers the withdrawal
@@ -37,7 +39,7 @@ test "an adoption through a partner, from start to finish" with scenarios {
     shelter (clock 27d1h)
       Biscuit  withdrawn  forget at 27d2h = expiry 27d + 2 x clock error 1h
     partner (clock 27d)
-      nothing
+      Biscuit  noted  forget at 45d4h = clock 3d + lifetime 14d + 2 renewals x 14d + 4 x clock error 1h
 
     No withdrawn listing reappeared.
 
@@ -158,6 +160,7 @@ test "a report lists animals by name, and hides old news unless it was replayed"
               0s  mirror   gets Rex's renewal 1 from shelter, to show until 2d
               0s  mirror   ignores Tofu's listing from a replay: it knows that already
               0s  mirror   withdraws Rex, to remember until 30d2h
+              0s  mirror   notes Rex's adoption, to remember until 56d4h
               1d  shelter  stops showing Tofu: it has expired
               1d  mirror   stops showing Tofu: it has expired
               1d  mirror   shows Tofu again: its clock went back
@@ -166,6 +169,7 @@ test "a report lists animals by name, and hides old news unless it was replayed"
       Rex   visible  until 2d
       Tofu  expired  forget at 1d2h = expiry 1d + 2 x clock error 1h
     mirror (clock 23h59m59s)
+      Rex   noted      forget at 56d4h = clock 0s + lifetime 14d + 3 renewals x 14d + 4 x clock error 1h
       Rex   withdrawn  forget at 30d2h = expiry 2d + 2 renewals x 14d + 2 x clock error 1h
       Tofu  visible    until 1d
 
@@ -184,7 +188,7 @@ test "a reappearance is reported once, against the node whose clock caused it" w
     post shelter Rex 1d
     cut shelter mirror
     adopt mirror Rex
-    clock mirror +50d
+    clock mirror +57d
     clock mirror 0s
     link shelter mirror
     renew shelter Rex
@@ -256,6 +260,7 @@ test "a site whose copy lapsed while it was cut off can still record an adoption
     shelter (clock 21d)
       Rex  withdrawn  forget at 27d2h = expiry 27d + 2 x clock error 1h
     partner (clock 21d)
+      Rex  noted      forget at 76d4h = clock 20d + lifetime 14d + 3 renewals x 14d + 4 x clock error 1h
       Rex  withdrawn  forget at 27d2h = expiry 27d + 2 x clock error 1h
 
     No withdrawn listing reappeared.
@@ -312,7 +317,7 @@ test "a note lasts until a listing has expired on the slowest good clock" with s
   })
 }
 
-test "a note is made once and survives a crash, but not at the poster or for a refused post"
+test "a second note replaces the first and survives a crash, but a poster or a refused post has none"
     with scenarios {
   scenario = """
     nodes shelter partner foster
@@ -338,12 +343,12 @@ test "a note is made once and survives a crash, but not at the poster or for a r
               2d  shelter  can't withdraw Rex: it has no such listing
               2d  partner  can't withdraw Tom: it has no such listing
               2d  partner  notes Rex's adoption, to remember until 58d4h
-              3d  partner  can't withdraw Rex: the listing was withdrawn
+              3d  partner  notes Rex's adoption, to remember until 59d4h
     --- At 3d ---
     shelter (clock 3d)
       nothing
     partner (clock 3d)
-      Rex  noted  forget at 58d4h = clock 2d + lifetime 14d + 3 renewals x 14d + 4 x clock error 1h
+      Rex  noted  forget at 59d4h = clock 3d + lifetime 14d + 3 renewals x 14d + 4 x clock error 1h
     foster (clock 3d)
       nothing
 
@@ -355,7 +360,7 @@ test "a note is made once and survives a crash, but not at the poster or for a r
   })
 }
 
-test "an expired listing leaves a note alone, and a withdrawal replaces it" with scenarios {
+test "an expired listing leaves a note alone, and so does a withdrawal" with scenarios {
   scenario = """
     nodes shelter partner
     link shelter partner
@@ -392,6 +397,7 @@ test "an expired listing leaves a note alone, and a withdrawal replaces it" with
     shelter (clock 20d)
       Rex  withdrawn  forget at 27d2h = expiry 27d + 2 x clock error 1h
     partner (clock 20d)
+      Rex  noted      forget at 76d4h = clock 20d + lifetime 14d + 3 renewals x 14d + 4 x clock error 1h
       Rex  withdrawn  forget at 27d2h = expiry 27d + 2 x clock error 1h
 
     No withdrawn listing reappeared.
@@ -421,6 +427,7 @@ test "a listing that arrives after its note is withdrawn, and every peer is told
     shelter (clock 2d)
       Rex  visible  until 14d
     partner (clock 2d)
+      Rex  noted      forget at 57d4h = clock 1d + lifetime 14d + 3 renewals x 14d + 4 x clock error 1h
       Rex  withdrawn  forget at 56d2h = expiry 14d + 3 renewals x 14d + 2 x clock error 1h
     foster (clock 2d)
       Rex  withdrawn  forget at 56d2h = expiry 14d + 3 renewals x 14d + 2 x clock error 1h
@@ -429,6 +436,7 @@ test "a listing that arrives after its note is withdrawn, and every peer is told
     shelter (clock 4d)
       Rex  withdrawn  forget at 14d2h = expiry 14d + 2 x clock error 1h
     partner (clock 4d)
+      Rex  noted      forget at 57d4h = clock 1d + lifetime 14d + 3 renewals x 14d + 4 x clock error 1h
       Rex  withdrawn  forget at 56d2h = expiry 14d + 3 renewals x 14d + 2 x clock error 1h
     foster (clock 4d)
       Rex  withdrawn  forget at 56d2h = expiry 14d + 3 renewals x 14d + 2 x clock error 1h

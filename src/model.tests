@@ -127,11 +127,13 @@ fn Model.show(edit self, at: NodeId, listing: Listing) {
 
 fn Model.act(edit self, at: NodeId, action: Action) {
   if not @sites[at].is_up { return @log(at, :was_down(action)) }
-  if action is :adopt(animal)
-      and @ids.get(animal) is some(id)
-      and id.poster != at
-      and not @sites[at].held.has(animal) {
-    if @sites[at].notes.has(animal) { return @log(at, :refused(action, :withdrawn)) }
+  if action is :adopt(animal) and @ids.get(animal) is some(id) and id.poster != at {
+    if @sites[at].held.get(animal) is some(held) and held.status is :listed {
+      withdrawal = Record { ..held, status: :reported }
+      @log(at, :acted(withdrawal))
+      @store(at, withdrawal, skip: none)
+    }
+
     note = Note { id, animal, made_at: @clock(at) }
     @sites[at].notes[animal] = note
     @sites[at].heard_adopted.add(animal)
@@ -187,7 +189,6 @@ fn Model.deliver(edit self, letter: Letter) {
   receipt = @receipt_for(to, record)
   @log(to, :received(record, from, receipt))
   if receipt is :stored(kept) {
-    @sites[to].notes.swap_remove(kept.listing.animal)
     @store(to, kept, skip: if kept == record { from } else { none })
   }
 }

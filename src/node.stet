@@ -1,6 +1,8 @@
 // The rules that each node follows. A node never sees the true time, only its own clock, which the
 // caller passes in. The caller has to save the node after each change, before it sends anything.
-import ./records { Listing, AnimalId, NodeId, Note, Policy, Record, deadline, note_deadline }
+import ./records {
+  Listing, AnimalId, NodeId, Note, Policy, Record, Status, deadline, note_deadline,
+}
 import ./times { Span, Time }
 
 pub type Node {
@@ -12,8 +14,8 @@ pub type Node {
 }
   claim every id, record in @records { record.listing.id == id }
 
-  // A note stands in for a record of another node's listing.
-  claim every id, note in @notes { note.id == id and id.poster != @id and not @records.has(id) }
+  // A poster needs no notes, since it knows all that it has made.
+  claim every id, note in @notes { note.id == id and id.poster != @id }
 
 // Why a node won't do what its operator asked.
 pub table Refusal  | reason: Str {
@@ -39,7 +41,7 @@ pub table Ignored | reason: Str {
 pub type Receipt = stored(Record) | ignored(Ignored)
 
 // What a node keeps when it does as its operator asked.
-pub type Entry = record(Record) | note(Note)
+pub data Entry { record: Record?, note: Note? = none }
 
 // Whether a node has to accept a renewal: it's the poster, the listing is live and has a renewal
 // left, and the span is within the longest lifetime and moves the expiry later.
@@ -52,11 +54,10 @@ pub spec fn is_fair_renewal(node: Node, id: AnimalId, lifetime: Int, clock: Int)
     and clock < held.listing.expires < clock + lifetime
 }
 
-// Whether a node has to accept an adoption: it holds the listing and not its withdrawal, or else
-// nothing of a listing that isn't its own.
+// Whether a node has to accept an adoption: it isn't the poster, or it holds the listing and not
+// its withdrawal.
 pub spec fn is_fair_adoption(node: Node, id: AnimalId) -> Bool {
-  if node.records.get(id) is some(held) { return held.status is :listed }
-  id.poster != node.id and not node.notes.has(id)
+  id.poster != node.id or (node.records.get(id) is some(held) and held.status is :listed)
 }
 
 // Whether a step has left every other listing's record and note as they were.
@@ -132,37 +133,40 @@ pub fn Node.renew(edit self, id: AnimalId, lifetime: Span, clock: Time) -> Recor
 }
 
 // Records an adoption. It works on a listing that has just expired too, since a node with a slower
-// clock may still be showing it. With no version to withdraw, it makes a note.
+// clock may still be showing it. Any node but the poster also makes a note, in place of its last.
 pub fn Node.adopt(edit self, id: AnimalId, animal: Str, clock: Time) -> Entry {
   claim succeeds == is_fair_adoption(old self, id)
   claim if fails { identical(self, old self) } else { differs_only_at(old self, self, id) }
 
   // Only the poster can say that a version is the last.
-  claim if succeeds and old @records.get(id) is some(held) {
-    result is :record(record)
-      and record.listing == held.listing
-      and record.status == (if id.poster == @id { :confirmed } else { :reported })
-      and @records.get(id) == record
+  claim if succeeds {
+    if old @records.get(id) is some(held) and held.status is :listed {
+      result.record is some(record)
+        and record.listing == held.listing
+        and record.status == (if id.poster == @id { :confirmed } else { :reported })
+        and @records.get(id) == record
+    } else {
+      result.record is none and identical(@records, old @records)
+    }
   }
 
-  claim if succeeds and not (old @records).has(id) {
-    result is :note(note)
-      and note.animal == animal
-      and note.made_at == clock
-      and @notes.get(id) == note
+  claim if succeeds { result.note == @notes.get(id) }
+  claim if id.poster != @id {
+    @notes.get(id) is some(note) and note.animal == animal and note.made_at == clock
   }
 
-  if @notes.has(id) { fail Refusal.withdrawn }
-
-  // The poster may still be renewing a listing that this node has forgotten, or has yet to get.
-  if id.poster != @id and not @records.has(id) {
-    note = Note { id, animal, made_at: clock }
-    @notes[id] = note
-    return :note(note)
+  if id.poster == @id {
+    listing = @open_listing(id)
+    return Entry { record: @withdraw(listing) }
   }
 
-  listing = @open_listing(id)
-  :record(@store(Record { listing, status: if id.poster == @id { :confirmed } else { :reported } }))
+  note = Note { id, animal, made_at: clock }
+  @notes[id] = note
+  if @records.get(id) is some(held) and held.status is :listed {
+    return Entry { record: @withdraw(held.listing), note }
+  }
+
+  Entry { record: none, note }
 }
 
 pub fn Node.receive(edit self, message: Record, clock: Time) -> Receipt {
@@ -172,21 +176,18 @@ pub fn Node.receive(edit self, message: Record, clock: Time) -> Receipt {
   spec policy = old @policy
   spec is_live = message.status is :listed
     and clock < message.listing.expires <= clock + policy.lifetime + 2 * policy.clock_error
+  spec is_news = held is none
+    or (held is some(record)
+      and record.status is :listed
+      and record.listing.renewals < message.listing.renewals)
+  spec would_show = is_live and is_news and id.poster != old @id
 
   // Another node's live listing is shown, unless it's known to be adopted or renewed since.
-  claim if is_live
-      and id.poster != @id
-      and not is_noted
-      and (held is none
-        or (held is some(record)
-          and record.status is :listed
-          and record.listing.renewals < message.listing.renewals)) {
-    @shows(id, clock) and @records.get(id) == message
-  }
+  claim if would_show and not is_noted { @shows(id, clock) and @records.get(id) == message }
 
-  // Where there's a note, a live listing is withdrawn in its place, and any other is ignored.
+  // Where there's a note, such a listing is withdrawn in its place, and any other is ignored.
   claim if message.status is :listed and is_noted {
-    if is_live {
+    if would_show {
       result == :stored(Record { listing: message.listing, status: :reported })
     } else {
       result is :ignored(_)
@@ -220,11 +221,10 @@ pub fn Node.receive(edit self, message: Record, clock: Time) -> Receipt {
     record == message and not (held is some(earlier) and earlier.status is not :listed)
   }
 
-  // What's stored takes the place of any note, and is never a new version.
+  // No message changes a note, or makes a new version.
+  claim identical(@notes, old @notes)
   claim if result is :stored(record) {
-    not @notes.has(id)
-      and (record.listing == message.listing
-        or (held is some(own) and record.listing == own.listing))
+    record.listing == message.listing or (held is some(own) and record.listing == own.listing)
   }
 
   // The receipt is true, and other listings are left alone.
@@ -240,12 +240,12 @@ pub fn Node.receive(edit self, message: Record, clock: Time) -> Receipt {
   if message.listing.id.poster == @id
       and @records.get(message.listing.id) is some(own)
       and own.status is :listed {
-    return :stored(@store(Record { listing: own.listing, status: :confirmed }))
+    return :stored(@withdraw(own.listing))
   }
 
-  // With a version to go by, a note can become a withdrawal that other nodes can use.
+  // With a version to go by, a note makes a withdrawal that other nodes can use.
   if @notes.has(message.listing.id) and not message.is_withdrawal() {
-    return :stored(@store(Record { listing: message.listing, status: :reported }))
+    return :stored(@withdraw(message.listing))
   }
 
   :stored(@store(message))
@@ -272,7 +272,7 @@ pub fn Node.forget_note_if_due(edit self, id: AnimalId, clock: Time) -> Note? {
   claim if old @notes.get(id) is some(note) and clock >= note_deadline(@policy, note) {
     result == note
       and not @notes.has(id)
-      and not @records.has(id)
+      and identical(@records, old @records)
       and differs_only_at(old self, self, id)
   } else {
     result is none and identical(self, old self)
@@ -327,8 +327,12 @@ fn Node.open_listing(self, id: AnimalId) -> Listing {
   record.listing
 }
 
+fn Node.withdraw(edit self, take listing: Listing) -> Record {
+  status: Status = if listing.id.poster == @id { :confirmed } else { :reported }
+  @store(Record { listing, status })
+}
+
 fn Node.store(edit self, take record: Record) -> Record {
-  @notes.swap_remove(record.listing.id)
   @records[record.listing.id] = record
   record
 }

@@ -11,9 +11,8 @@ fn posted() -> (Node, Record) {
 }
 
 // Records an adoption at a node that's expected to hold the listing.
-fn Node.withdraw(edit self, id: AnimalId) -> Record {
-  :record(withdrawal) = @adopt(id, "Biscuit", 0) else panic("it made a note")
-  withdrawal
+fn Node.withdrawal_of(edit self, id: AnimalId) -> Record {
+  @adopt(id, "Biscuit", 0).record else panic("it only made a note")
 }
 
 test "a listing shows until it expires" {
@@ -44,19 +43,22 @@ test "a renewal can't revive a listing or shorten it" {
 
 test "a withdrawal is final, and a returned animal gets a new listing" {
   var shelter = posted().0
-  expect shelter.withdraw(biscuit).status == :confirmed
+  expect shelter.withdrawal_of(biscuit).status == :confirmed
   expect shelter.renew(biscuit, 14 * day, day) fails :withdrawn
-  expect shelter.withdraw(biscuit) fails :withdrawn
+  expect shelter.withdrawal_of(biscuit) fails :withdrawn
 
   again = shelter.post("Biscuit", 14 * day, day)
   expect shelter.shows(again.listing.id, day)
   expect not shelter.shows(biscuit, day)
 }
 
-test "a node notes the adoption of a listing that it has never seen, once" {
+test "a node notes the adoption of a listing that it has never seen, and the last note counts" {
   var mirror = Node(1, policy)
-  expect mirror.adopt(biscuit, "Biscuit", day) is :note(_)
-  expect mirror.adopt(biscuit, "Biscuit", 2 * day) fails :withdrawn
+  for clock in each<List<Int>>([day], [0, day], [2 * day, day]) {
+    note = Note { id: biscuit, animal: "Biscuit", made_at: clock }
+    expect mirror.adopt(biscuit, "Biscuit", clock) == Entry { record: none, note }
+  }
+
   expect mirror.forget_note_if_due(biscuit, 43 * day + 4 * hour - 1) is none
   expect mirror.forget_note_if_due(biscuit, 43 * day + 4 * hour) is not none
 }
@@ -98,13 +100,13 @@ test "a listing is refused only if no two good clocks explain its expiry" {
 
 test "a withdrawal can overtake its listing" {
   var (shelter, listed) = posted()
-  var mirror = mirror_with(shelter.withdraw(biscuit))
+  var mirror = mirror_with(shelter.withdrawal_of(biscuit))
   expect mirror.receive(listed, day) == :ignored(:withdrawn)
 }
 
 test "after a withdrawal is forgotten, a clock can jump back by twice its error" {
   var (shelter, listed) = posted()
-  withdrawal = shelter.withdraw(biscuit)
+  withdrawal = shelter.withdrawal_of(biscuit)
   var mirror = mirror_with(withdrawal)
   expect not mirror.forget_if_due(biscuit, 14 * day + 2 * hour - 1)
   expect mirror.forget_if_due(biscuit, 14 * day + 2 * hour)
@@ -116,7 +118,7 @@ test "after a withdrawal is forgotten, a clock can jump back by twice its error"
 test "a poster confirms a mirror's withdrawal with its last version" {
   var (shelter, listed) = posted()
   var mirror = mirror_with(listed)
-  report = mirror.withdraw(biscuit)
+  report = mirror.withdrawal_of(biscuit)
   renewed = shelter.renew(biscuit, 14 * day, 10 * day)
   expect mirror.receive(renewed, 20 * day) == :ignored(:withdrawn)
 

@@ -30,8 +30,8 @@ pub type Status =
 // All that a node knows about a listing. A message is just a copy of a record.
 pub data Record { listing: Listing, status: Status }
 
-// An adoption at a node that had no version of the listing to withdraw. It isn't a Record, so it
-// can't be sent.
+// An adoption at a node other than the poster, which can't know what else the poster has made. It
+// isn't a Record, so it can't be sent.
 pub data Note { id: AnimalId, animal: Text, made_at: Time }
 
 pub fn Record.is_withdrawal(self) -> Bool { @status is not :listed }

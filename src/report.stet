@@ -135,10 +135,12 @@ fn show(simulation: Simulation, names: [Text], print: fn(Str)) {
     warning = if site.has_kept_time { "" } else { ", which has broken its limit" }
     print("{names[at]} ({if is_up { "" } else { "down, " }}clock {format(clock)}{warning})")
 
-    rows = site.node.records.map((_, record) => row(record, cluster.policy, clock, is_up))
-      + site.node.notes.map((_, note) => note_row(note, cluster.policy))
+    // The sort is stable, so an animal's note stays above its record.
+    var rows = site.node.notes.map((_, note) => note_row(note, cluster.policy))
+      + site.node.records.map((_, record) => row(record, cluster.policy, clock, is_up))
+    rows.sort_by(cells => cells[0][..])
     if rows.is_empty() { print("  nothing") }
-    for line in unicode.format_table(rows.sorted(), []).lines() { print("  {line}") }
+    for line in unicode.format_table(rows, []).lines() { print("  {line}") }
   }
 
   print("")

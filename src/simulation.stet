@@ -83,24 +83,23 @@ pub fn Simulation.run(edit self, step: Step) -> List<Event> {
 fn Simulation.act(edit self, at: NodeId, action: Action) {
   if not @is_up(at) { return @log(at, :was_down(action)) }
   entry = @carry_out(at, action) catch refusal { return @log(at, :refused(action, refusal)) }
-  match entry {
-    :record(record) => {
-      @ids[record.listing.animal] = record.listing.id
-      @log(at, :acted(record))
-      @spread(at, record, skip: none)
-    }
-    :note(note) => {
-      @log(at, :noted(note))
-      @set_timer(at, note.id, @cluster.policy.forget_note_at(note))
-      @run_timers(at)
-    }
+  if entry.record is some(record) {
+    @ids[record.listing.animal] = record.listing.id
+    @log(at, :acted(record))
+    @spread(at, record, skip: none)
+  }
+
+  if entry.note is some(note) {
+    @log(at, :noted(note))
+    @set_timer(at, note.id, @cluster.policy.forget_note_at(note))
+    @run_timers(at)
   }
 }
 
 fn Simulation.carry_out(edit self, at: NodeId, action: Action) -> Entry {
   match action {
-    :post(animal, lifetime) => :record(@cluster.post(at, animal, lifetime))
-    :renew(animal, lifetime) => :record(@cluster.renew(at, @id_of(animal), lifetime))
+    :post(animal, lifetime) => Entry { record: @cluster.post(at, animal, lifetime) }
+    :renew(animal, lifetime) => Entry { record: @cluster.renew(at, @id_of(animal), lifetime) }
     :adopt(animal) => @cluster.adopt(at, @id_of(animal), animal)
   }
 }
@@ -173,9 +172,13 @@ fn Simulation.display(edit self, at: NodeId, listing: Listing) {
   if is_new and @cluster.has_reappeared(at, listing.id) { @log(at, :reappeared(listing)) }
 }
 
-// Brings one record or note up to date with its node's clock.
+// Brings one animal's record, and then its note, up to date with their node's clock.
 fn Simulation.review(edit self, at: NodeId, id: AnimalId) {
-  if @cluster.forget_note_if_due(at, id) is some(note) { return @log(at, :forgot_note(note)) }
+  @review_record(at, id)
+  if @cluster.forget_note_if_due(at, id) is some(note) { @log(at, :forgot_note(note)) }
+}
+
+fn Simulation.review_record(edit self, at: NodeId, id: AnimalId) {
   record = @cluster.sites[at].node.records.get(id) else return  // An old timer can outlive it.
   if not @cluster.sites[at].node.shows(id, @cluster.clock(at)) {
     if @hosts[at].showing.swap_remove(id) {

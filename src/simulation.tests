@@ -128,3 +128,16 @@ test "a node that slept through its deadlines meets them on restart" {
   expect events.filter(event => event.at == 2).map(event => event.what) is [:expired(_), :forgot(_)]
   expect when_and_where(events, what => what is :forgot(_)).last() == (20 * day, 2)
 }
+
+test "a record is forgotten before a note that's due with it" {
+  var simulation = chain()
+
+  // With the second skew the deadlines are equal, and with the first the note's is earlier.
+  _ = simulation.run_all([
+    :cut(1, 2),
+    :clock(2, each(-3 * hour, -2 * hour, 0)),
+    :act(2, :adopt("Biscuit")),
+  ])
+  expect simulation.run(:clock(2, 50 * day)).map(event => event.what)
+    is [:forgot(_), :forgot_note(_)]
+}

@@ -27,7 +27,7 @@ events_amid() {
 
 events_amid 2s < /dev/null > alone
 test "$(grep -c " forgets pet" alone)" = 200000
-test "$(grep -c " notes pet" alone)" = 100000
+test "$(grep -c " notes pet" alone)" = 150000
 test "$(grep -c " away withdraws pet" alone)" = 50000
 
 # 200,000 other nodes, each waiting for a listing of its own to expire.

@@ -7,7 +7,8 @@ set -e
 "$PROGRAM" run long.txt --quiet > out
 test "$(tail -n 1 out)" = "No withdrawn listing reappeared."
 
-# 20,000 listings at once on a ring of ten nodes. Half are adopted, and then all expire.
+# 20,000 listings at once on a ring of ten nodes. Half are adopted, and then all expire. Both
+# reports list n0's notes of the 9,000 that it didn't post.
 awk 'BEGIN {
   for (i = 0; i < 10; i++) print "nodes n" i
   for (i = 0; i < 10; i++) print "link n" i, "n" (i + 1) % 10, "1m"
@@ -18,10 +19,11 @@ awk 'BEGIN {
 }' | "$PROGRAM" run - --quiet > out
 test "$(grep -c '  visible ' out)" = 100000
 test "$(grep -c '  withdrawn ' out)" = 100000
-test "$(grep -c '^  nothing$' out)" = 10
+test "$(grep -c '  noted ' out)" = 18000
+test "$(grep -c '^  nothing$' out)" = 9
 
 # 20,000 listings whose adoptions are noted by ten sites that never got them. Five are then linked
-# to the poster and withdraw them all, and the others keep their notes to the last second.
+# to the poster and withdraw them all, and all ten keep their notes to the last second.
 awk 'BEGIN {
   print "nodes shelter"
   for (i = 0; i < 20000; i++) print "post shelter pet" i
@@ -33,8 +35,8 @@ awk 'BEGIN {
   print "wait 56d3h59m59s\nshow\nwait 1s"
 }' | timeout 20 "$PROGRAM" run - > out
 test "$(grep -c " withdraws pet.*'s listing from shelter" out)" = 100000
-test "$(grep -c '  noted ' out)" = 100000
-test "$(grep -c " 56d4h .* forgets pet.*'s adoption" out)" = 100000
+test "$(grep -c '  noted ' out)" = 200000
+test "$(grep -c " 56d4h .* forgets pet.*'s adoption" out)" = 200000
 
 # 10,000 sites around a hub, each with its own delay and clock, so that few things coincide.
 awk 'BEGIN {

@@ -13,8 +13,11 @@ pub data Site {
   node: Node,
   skew: Skew = 0,
   has_kept_time: Bool = true,  // Its clock has always been within the policy's error.
-  heard_withdrawn: Set<AnimalId> = Set(),
-  told_adopted: Set<AnimalId> = Set(),  // by its own staff, whatever it answered
+  heard_withdrawn: Set<(AnimalId, Int)> = Set(),  // listings, by their animal and number
+
+  // How many listings each animal had when its own staff last told it of an adoption, whatever it
+  // answered.
+  told_adopted: Map<AnimalId, Int> = Map(),
 
   // Every version that it made, or that reached it before its clock said that it had expired.
   seen_live: ProofOnly<SpecSet<Listing>> = proof_only(SpecSet<Listing>()),
@@ -29,19 +32,20 @@ pub type Cluster {
 }
   // A node whose clock has been good never shows a listing whose withdrawal it has heard of.
   claim every site in @sites {
-    every id in site.heard_withdrawn {
-      if site.has_kept_time and site.node.records.get(id) is some(held) and held.status is :listed {
+    every _, held in site.node.records {
+      if site.has_kept_time and has_heard(site, held.listing) and held.status is :listed {
         @now + site.skew >= held.listing.expires
       }
     }
   }
 
-  // Once its staff have told it of an adoption, a node never shows that listing, if its clock and
-  // the poster's have been good.
+  // Once its staff have told it of an adoption, a node never shows a listing that the animal had
+  // by then, if its clock and the poster's have been good.
   claim every site in @sites {
-    every id in site.told_adopted {
+    every id, count in site.told_adopted {
       if has_good_clocks(@sites, site, id)
           and site.node.records.get(id) is some(held)
+          and held.listing.number <= count
           and held.status is :listed {
         @now + site.skew >= held.listing.expires
       }
@@ -56,7 +60,7 @@ pub type Cluster {
           and listing.id.poster < @sites.size
           and @sites[listing.id.poster].has_kept_time
           and @now + site.skew < listing.expires
-          and not site.heard_withdrawn.has(listing.id) {
+          and not has_heard(site, listing) {
         holds_until(site.node, listing.id, listing.expires)
       }
     }
@@ -67,7 +71,7 @@ pub type Cluster {
     every at, site in old @sites {
       every id, held in site.node.records {
         if held.status is :listed and old @now + site.skew < held.listing.expires {
-          @sites[at].heard_withdrawn.has(id)
+          has_heard(@sites[at], held.listing)
             or holds_until(@sites[at].node, id, held.listing.expires)
         }
       }
@@ -97,8 +101,8 @@ pub type Cluster {
     }
   }
 
-  // Only a post or a renewal makes a new version of a listing, and nodes hold no other versions.
-  claim every method except [post, renew] {
+  // Only a post, a renewal or a relisting makes a new version, and nodes hold no other versions.
+  claim every method except [post, renew, relist] {
     every record in @issued {
       any earlier in old @issued { earlier.listing == record.listing }
     }
@@ -112,7 +116,7 @@ pub type Cluster {
     if record.status is not :listed { @adopted.has(record.listing.id) }
   }
   claim every site in @sites {
-    every id in site.heard_withdrawn { @adopted.has(id) }
+    every heard in site.heard_withdrawn { @adopted.has(heard.0) }
   }
   claim every site in @sites {
     every id, _ in site.node.notes { @adopted.has(id) and site.told_adopted.has(id) }
@@ -125,12 +129,14 @@ pub type Cluster {
   }
   claim every method {
     @sites.size == old @sites.size and every at, site in old @sites {
-      every id in site.heard_withdrawn { @sites[at].heard_withdrawn.has(id) }
+      every heard in site.heard_withdrawn { @sites[at].heard_withdrawn.has(heard) }
     }
   }
   claim every method {
     every at, site in old @sites {
-      every id in site.told_adopted { @sites[at].told_adopted.has(id) }
+      every id, count in site.told_adopted {
+        @sites[at].told_adopted.get(id) is some(later) and later >= count
+      }
     }
   }
   claim every method except [set_skew] {
@@ -160,7 +166,7 @@ pub type Cluster {
     }
   }
   claim every site in @sites {
-    every id in site.told_adopted {
+    every id, _ in site.told_adopted {
       id.poster < @sites.size and id.serial < @sites[id.poster].node.next_serial
     }
   }
@@ -187,7 +193,8 @@ pub type Cluster {
 
   // A good clock lets go of a withdrawal only when that limit has passed on all good clocks.
   claim every site in @sites {
-    every id in site.heard_withdrawn {
+    every heard in site.heard_withdrawn {
+      spec id = heard.0
       if site.has_kept_time {
         (site.node.records.get(id) is some(held) and held.status is not :listed)
           or any record in @issued {
@@ -211,10 +218,10 @@ pub type Cluster {
   // So an adoption leaves a withdrawal or a note for as long as it matters. Only a poster that has
   // forgotten its listing needs neither, since it never takes it back.
   claim every site in @sites {
-    every id in site.told_adopted {
+    every id, _ in site.told_adopted {
       every record in @issued {
         if record.listing.id == id and has_good_clocks(@sites, site, id) {
-          site.heard_withdrawn.has(id)
+          has_heard(site, record.listing)
             or site.node.notes.has(id)
             or (not site.node.records.has(id)
               and (id.poster == site.node.id
@@ -245,7 +252,7 @@ pub type Cluster {
 
   // A node holds a withdrawal only if it has heard of it.
   claim every site in @sites {
-    every id, held in site.node.records { held.status is :listed or site.heard_withdrawn.has(id) }
+    every _, held in site.node.records { held.status is :listed or has_heard(site, held.listing) }
   }
 
   // A good clock lets go of a listing only when it has expired on all good clocks.
@@ -254,7 +261,7 @@ pub type Cluster {
       if site.has_kept_time
           and listing.id.poster < @sites.size
           and @sites[listing.id.poster].has_kept_time {
-        site.heard_withdrawn.has(listing.id)
+        has_heard(site, listing)
           or holds_until(site.node, listing.id, listing.expires)
           or listing.expires + @policy.clock_error <= @now
       }
@@ -271,6 +278,11 @@ pub proof fn nothing_is_kept_forever(cluster: Cluster, first: Record, at: NodeId
     deadline(policy, held)
       <= first.listing.expires + policy.renewals * policy.lifetime + 2 * policy.clock_error
   }
+}
+
+// Whether a site has made or received a listing's withdrawal.
+spec fn has_heard(site: Site, listing: Listing) -> Bool {
+  site.heard_withdrawn.has((listing.id, listing.number))
 }
 
 // Whether a node holds a version of the listing that it will show until its clock reads `expiry`.
@@ -294,6 +306,12 @@ spec fn noted_expiry(policy: Policy, note: Note, renewals: Int) -> Int {
   note.made_at + 2 * policy.clock_error + policy.lifetime + renewals * policy.lifetime
 }
 
+fn Site.hear(edit self, record: Record) {
+  if record.is_withdrawal() {
+    @heard_withdrawn.add((record.listing.id, record.listing.number))
+  }
+}
+
 pub fn Cluster.new(policy: Policy, size: Size) -> Cluster {
   claim every site in result.sites { site.has_kept_time }
   claim every id: AnimalId { not result.adopted.has(id) }
@@ -303,14 +321,21 @@ pub fn Cluster.new(policy: Policy, size: Size) -> Cluster {
 
 pub fn Cluster.clock(self, at: NodeId) -> Time { @now + @sites[at].skew }
 
-// Whether a node is showing a listing whose withdrawal it has heard of, or whose adoption it was
-// told of.
+// Whether a node is showing a listing whose withdrawal it has heard of, or one that was made before
+// an adoption that it was told of.
 pub fn Cluster.has_reappeared(self, at: NodeId, id: AnimalId) -> Bool {
-  claim if @sites[at].has_kept_time and @sites[at].heard_withdrawn.has(id) { not result }
+  claim if @sites[at].has_kept_time
+      and @sites[at].node.records.get(id) is some(held)
+      and has_heard(@sites[at], held.listing) {
+    not result
+  }
+
   claim if has_good_clocks(@sites, @sites[at], id) { not result }
 
   site = @sites[at]
-  (site.heard_withdrawn.has(id) or site.told_adopted.has(id)) and site.node.shows(id, @clock(at))
+  number = site.node.records.get(id)?.listing.number else return false
+  was_told = site.told_adopted.get(id) is some(count) and number <= count
+  (site.heard_withdrawn.has((id, number)) or was_told) and site.node.shows(id, @clock(at))
 }
 
 pub fn Cluster.advance_to(edit self, time: Time) {
@@ -371,14 +396,22 @@ pub fn Cluster.renew(edit self, at: NodeId, id: AnimalId, lifetime: Span) -> Rec
   record
 }
 
+pub fn Cluster.relist(edit self, at: NodeId, id: AnimalId, lifetime: Span) -> Record {
+  clock = @clock(at)
+  record = @sites[at].node.relist(id, lifetime, clock)
+  @issued.add(record)
+  @sites[at].seen_live = proof_only(@sites[at].seen_live.with_key(record.listing))
+  record
+}
+
 pub fn Cluster.adopt(edit self, at: NodeId, id: AnimalId, animal: Str) -> Entry {
   // A note only outlasts a listing that has been posted already.
-  require id.poster < @sites.size, id.serial < @sites[id.poster].node.next_serial
+  require id.poster < @sites.size, @sites[id.poster].node.histories.has(id)
 
   claim @sites[at].told_adopted.has(id)
   claim succeeds == is_fair_adoption(old @sites[at].node, id)
   claim if old @sites[at].node.records.get(id) is some(held) and held.status is :listed {
-    @sites[at].heard_withdrawn.has(id)
+    has_heard(@sites[at], held.listing)
   }
 
   claim if at != id.poster {
@@ -388,11 +421,11 @@ pub fn Cluster.adopt(edit self, at: NodeId, id: AnimalId, animal: Str) -> Entry 
   claim @adopted == if succeeds { (old @adopted).with_key(id) } else { old @adopted }
 
   clock = @clock(at)
-  @sites[at].told_adopted.add(id)
+  @sites[at].told_adopted[id] = @sites[id.poster].node.histories[id].latest.number
   entry = @sites[at].node.adopt(id, animal, clock)
   if entry.record is some(withdrawal) {
     @issued.add(withdrawal)
-    @sites[at].heard_withdrawn.add(id)
+    @sites[at].hear(withdrawal)
   }
 
   @adopted = proof_only(@adopted.with_key(id))
@@ -402,7 +435,7 @@ pub fn Cluster.adopt(edit self, at: NodeId, id: AnimalId, animal: Str) -> Entry 
 pub fn Cluster.deliver(edit self, at: NodeId, message: Record) -> Receipt {
   require @issued.has(message)  // The network doesn't forge messages.
 
-  claim if message.status is not :listed { @sites[at].heard_withdrawn.has(message.listing.id) }
+  claim if message.status is not :listed { has_heard(@sites[at], message.listing) }
   claim if message.status is :listed and @now + @sites[at].skew < message.listing.expires {
     @sites[at].seen_live.has(message.listing)
   }
@@ -427,9 +460,10 @@ pub fn Cluster.deliver(edit self, at: NodeId, message: Record) -> Receipt {
     }
   }
 
-  if receipt is :stored(record) { @issued.add(record) }
-  if message.is_withdrawal() or (receipt is :stored(record) and record.is_withdrawal()) {
-    @sites[at].heard_withdrawn.add(message.listing.id)
+  @sites[at].hear(message)
+  if receipt is :stored(record) {
+    @issued.add(record)
+    @sites[at].hear(record)
   }
 
   if message.is_visible(clock) {

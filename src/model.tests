@@ -8,15 +8,16 @@ import ./simulation { Event, Happening, Simulation }
 
 const size = 4
 
-// These are keyed by the animal's name.
+// These are keyed by the animal's name, with a listing's number where that matters.
 type Site {
   is_up: Bool = true,
   skew: Int = 0,
   posts: Int = 0,
   held: Map<Text, Record> = Map(),
   notes: Map<Text, Note> = Map(),
-  showing: Set<Text> = Set(),
-  heard_adopted: Set<Text> = Set(),
+  showing: Map<Text, Int> = Map(),
+  must_not_show: Set<(Text, Int)> = Set(),
+  ever_held: List<Record> = [],
 }
 
 type Letter { from: NodeId?, to: NodeId, record: Record, arrives: Int }
@@ -101,7 +102,7 @@ fn Model.look_over(edit self, at: NodeId) {
     if record.status is :listed and @clock(at) < record.listing.expires {
       if not @sites[at].showing.has(animal) { @log(at, :unexpired(record.listing)) }
       @show(at, record.listing)
-    } else if @sites[at].showing.swap_remove(animal) and record.status is :listed {
+    } else if @sites[at].showing.swap_remove(animal) is not none and record.status is :listed {
       @log(at, :expired(record.listing))
     }
 
@@ -121,12 +122,29 @@ fn Model.look_over(edit self, at: NodeId) {
 }
 
 fn Model.show(edit self, at: NodeId, listing: Listing) {
-  is_new = @sites[at].showing.add(listing.animal)
-  if is_new and @sites[at].heard_adopted.has(listing.animal) { @log(at, :reappeared(listing)) }
+  if @sites[at].showing.get(listing.animal) == listing.number { return }
+  @sites[at].showing[listing.animal] = listing.number
+  if @sites[at].must_not_show.has((listing.animal, listing.number)) {
+    @log(at, :reappeared(listing))
+  }
+}
+
+fn Model.forbid(edit self, at: NodeId, listing: Listing) {
+  @sites[at].must_not_show.add((listing.animal, listing.number))
+}
+
+// All the records of an animal that its poster has ever held, which include every version.
+fn Model.history(self, animal: Str) -> List<Record> {
+  id = @ids.get(animal) else return []
+  @sites[id.poster].ever_held.filter(record => record.listing.animal == animal)
 }
 
 fn Model.act(edit self, at: NodeId, action: Action) {
   if not @sites[at].is_up { return @log(at, :was_down(action)) }
+  if action is :adopt(animal) {
+    for record in @history(animal) { @forbid(at, record.listing) }
+  }
+
   if action is :adopt(animal) and @ids.get(animal) is some(id) and id.poster != at {
     if @sites[at].held.get(animal) is some(held) and held.status is :listed {
       withdrawal = Record { ..held, status: :reported }
@@ -136,7 +154,6 @@ fn Model.act(edit self, at: NodeId, action: Action) {
 
     note = Note { id, animal, made_at: @clock(at) }
     @sites[at].notes[animal] = note
-    @sites[at].heard_adopted.add(animal)
     return @log(at, :noted(note))
   }
 
@@ -146,7 +163,6 @@ fn Model.act(edit self, at: NodeId, action: Action) {
     @sites[at].posts += 1
   }
 
-  if action is :adopt(animal) { @sites[at].heard_adopted.add(animal) }
   @log(at, :acted(record))
   @store(at, record, skip: none)
 }
@@ -169,6 +185,18 @@ fn Model.record_for(self, at: NodeId, action: Action) -> Record {
       listing = Listing { ..last, renewals: last.renewals + 1, expires: @clock(at) + span }
       Record { listing, status: :listed }
     }
+    :relist(animal, span) => {
+      id = @ids.get(animal) else fail Refusal.unknown
+      if id.poster != at { fail Refusal.not_poster }
+      history = @history(animal)
+      last = history.max_by(record => record.listing.number)?.listing else panic("it was posted")
+      if history.any(record => record.status is not :listed) { fail Refusal.withdrawn }
+      if span == 0 or span > @policy.lifetime { fail Refusal.bad_lifetime }
+      expires = @clock(at) + span
+      if history.any(record => record.listing.expires >= expires) { fail Refusal.no_extension }
+      listing = Listing { id, animal, number: last.number + 1, renewals: 0, expires }
+      Record { listing, status: :listed }
+    }
     :adopt(animal) => {
       listing = @listed(at, animal)
       Record { listing, status: if listing.id.poster == at { :confirmed } else { :reported } }
@@ -185,7 +213,7 @@ fn Model.listed(self, at: NodeId, animal: Str) -> Listing {
 fn Model.deliver(edit self, letter: Letter) {
   Letter { from, to, record, .. } = letter
   if not @sites[to].is_up { return @log(to, :missed(record, from)) }
-  if record.status is not :listed { @sites[to].heard_adopted.add(record.listing.animal) }
+  if record.status is not :listed { @forbid(to, record.listing) }
   receipt = @receipt_for(to, record)
   @log(to, :received(record, from, receipt))
   if receipt is :stored(kept) {
@@ -195,7 +223,13 @@ fn Model.deliver(edit self, letter: Letter) {
 
 fn Model.receipt_for(self, at: NodeId, message: Record) -> Receipt {
   is_own = message.listing.id.poster == at
-  if @sites[at].held.get(message.listing.animal) is some(held) {
+  found = @sites[at].held.get(message.listing.animal)
+  if found is some(held) and message.listing.number < held.listing.number {
+    if message.status is :listed or held.status is not :listed { return :ignored(:relisted) }
+    return :stored(Record { ..held, status: if is_own { :confirmed } else { :reported } })
+  }
+
+  if found is some(held) and message.listing.number == held.listing.number {
     if message.status is :listed and held.status is not :listed { return :ignored(:withdrawn) }
     if rank(message) <= rank(held) { return :ignored(:old_news) }
     if message.status is not :listed and held.status is :listed and is_own {
@@ -210,7 +244,8 @@ fn Model.receipt_for(self, at: NodeId, message: Record) -> Receipt {
     if is_own { return :ignored(:own_listing) }
     if life_left <= 0 { return :ignored(:expired) }
     if life_left > @policy.lifetime + 2 * @policy.clock_error { return :ignored(:too_long) }
-    if @sites[at].notes.has(message.listing.animal) {
+    is_withdrawn = found is some(held) and held.status is not :listed
+    if is_withdrawn or @sites[at].notes.has(message.listing.animal) {
       return :stored(Record { ..message, status: :reported })
     }
   }
@@ -231,6 +266,8 @@ fn rank(record: Record) -> (Int, Int) {
 
 fn Model.store(edit self, at: NodeId, record: Record, skip: NodeId?) {
   @sites[at].held[record.listing.animal] = record
+  @sites[at].ever_held.push(record)
+  if record.status is not :listed { @forbid(at, record.listing) }
   for peer in 0..size {
     if peer != skip { @send(at, peer, record) }
   }
@@ -285,7 +322,7 @@ fn random_step(edit rng: random.Rng, policy: Policy, edit posters: List<NodeId>)
 
   pet = rng.between(max(posters.size - 2, 0), posters.size - 1)
   max_skew = policy.clock_error + if rng.chance(0.3) { policy.lifetime } else { 0 }
-  match rng.below(24) {
+  match rng.below(27) {
     0..=2 => :act(posters[pet], :renew("pet{pet}", span))
     3 => :act(at, :renew("pet{pet}", span))
     4..=5 => :act(at, :adopt("pet{pet}"))
@@ -300,6 +337,7 @@ fn random_step(edit rng: random.Rng, policy: Policy, edit posters: List<NodeId>)
     15..=16 => :cut(at, peer)
     17 => :crash(at)
     18..=20 => :restart(at)
+    21..=23 => :act(if rng.chance(0.9) { posters[pet] } else { at }, :relist("pet{pet}", span))
     else => :wait(rng.below(4))
   }
 }

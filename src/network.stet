@@ -45,7 +45,7 @@ pub fn Network.take_arrived(edit self, now: Time) -> Message? {
   @in_flight.pop(arrives_first)
 }
 
-// Each different record of a listing that was ever sent, oldest first.
+// Each different record of an animal that was ever sent, oldest first.
 pub fn Network.carried(self, id: AnimalId) -> List<Record> { @tape.get(id)?.keys() else [] }
 
 fn arrives_first(a: Message, b: Message) -> Bool { (a.arrives, a.number) < (b.arrives, b.number) }

@@ -5,12 +5,19 @@ import ./records {
 }
 import ./times { Span, Time }
 
+// What a poster remembers for good about one of its own animals, so that it can list it again.
+pub data History {
+  latest: Listing,           // the last version that it made, which also expires last
+  is_adopted: Bool = false,  // It has held a withdrawal of the animal's current stay.
+}
+
 pub type Node {
   pub readonly id: NodeId,
   pub readonly policy: Policy,
   pub readonly next_serial: Int = 0,
   pub readonly records: Map<AnimalId, Record> = Map(),
   pub readonly notes: Map<AnimalId, Note> = Map(),
+  pub readonly histories: Map<AnimalId, History> = Map(),
 }
   claim every id, record in @records { record.listing.id == id }
 
@@ -31,6 +38,7 @@ pub table Refusal  | reason: Str {
 // Why a message changes nothing.
 pub table Ignored | reason: Str {
   old_news        | "it knows that already"
+  relisted        | "it knows of a later listing"
   own_listing     | "the listing is its own"
   withdrawn       | "it remembers the withdrawal"
   expired         | "it has expired"
@@ -98,7 +106,7 @@ pub fn Node.post(edit self, animal: Str, lifetime: Span, clock: Time) -> Record 
   expires = @expiry_after(lifetime, clock)
   id = AnimalId { poster: @id, serial: @next_serial }
   @next_serial += 1
-  @store(Record { listing: Listing { id, animal, renewals: 0, expires }, status: :listed })
+  @publish(Listing { id, animal, renewals: 0, expires })
 }
 
 pub fn Node.renew(edit self, id: AnimalId, lifetime: Span, clock: Time) -> Record {
@@ -128,8 +136,20 @@ pub fn Node.renew(edit self, id: AnimalId, lifetime: Span, clock: Time) -> Recor
   // If a renewal could shorten a listing, an older version could outlive the poster's withdrawal.
   if expires <= current.expires { fail Refusal.no_extension }
 
-  listing = Listing { ..current, renewals: current.renewals + 1, expires }
-  @store(Record { listing, status: :listed })
+  @publish(Listing { ..current, renewals: current.renewals + 1, expires })
+}
+
+// Makes an animal's next listing, whether the last is live, expired or forgotten.
+pub fn Node.relist(edit self, id: AnimalId, lifetime: Span, clock: Time) -> Record {
+  if id.poster != @id { fail Refusal.not_poster }
+  History { latest, is_adopted } = @histories.get(id) else fail Refusal.unknown
+  if is_adopted { fail Refusal.withdrawn }
+  expires = @expiry_after(lifetime, clock)
+
+  // This listing may replace an earlier one's withdrawal, so it has to outlast all their versions.
+  if expires <= latest.expires { fail Refusal.no_extension }
+
+  @publish(Listing { ..latest, number: latest.number + 1, renewals: 0, expires })
 }
 
 // Records an adoption. It works on a listing that has just expired too, since a node with a slower
@@ -172,53 +192,58 @@ pub fn Node.adopt(edit self, id: AnimalId, animal: Str, clock: Time) -> Entry {
 pub fn Node.receive(edit self, message: Record, clock: Time) -> Receipt {
   spec id = message.listing.id
   spec held = old @records.get(id)
-  spec is_noted = (old @notes).has(id)
   spec policy = old @policy
+  spec is_own = id.poster == old @id
+
+  // Whether the message is about an earlier or a later listing than the one that's held, if any.
+  spec is_earlier = held is some(record) and message.listing.number < record.listing.number
+  spec is_later = not (held is some(record) and message.listing.number <= record.listing.number)
+
   spec is_live = message.status is :listed
     and clock < message.listing.expires <= clock + policy.lifetime + 2 * policy.clock_error
-  spec is_news = held is none
-    or (held is some(record)
-      and record.status is :listed
-      and record.listing.renewals < message.listing.renewals)
-  spec would_show = is_live and is_news and id.poster != old @id
+  spec is_renewal = held is some(record)
+    and record.status is :listed
+    and record.listing.number == message.listing.number
+    and record.listing.renewals < message.listing.renewals
+  spec would_show = is_live and (is_later or is_renewal) and not is_own
+  spec is_adopted = (old @notes).has(id) or (held is some(record) and record.status is not :listed)
 
-  // Another node's live listing is shown, unless it's known to be adopted or renewed since.
-  claim if would_show and not is_noted { @shows(id, clock) and @records.get(id) == message }
+  // Another node's live listing is shown, unless it's known to be adopted or out of date.
+  claim if would_show and not is_adopted { @shows(id, clock) and result == :stored(message) }
 
-  // Where there's a note, such a listing is withdrawn in its place, and any other is ignored.
-  claim if message.status is :listed and is_noted {
-    if would_show {
-      result == :stored(Record { listing: message.listing, status: :reported })
-    } else {
-      result is :ignored(_)
+  // If it's known to be adopted it's withdrawn instead, and any other listing is ignored.
+  claim if would_show and is_adopted {
+    result == :stored(Record { listing: message.listing, status: :reported })
+  }
+
+  claim if message.status is :listed and not would_show { result is :ignored(_) }
+
+  // A withdrawal takes its listing down, however late it comes and whatever the clock says. A
+  // poster answers with its own last version, which replaces any unconfirmed one.
+  claim if message.status is not :listed and not (is_earlier or is_later) and held is some(record) {
+    match record.status {
+      :listed if is_own => result == :stored(Record { listing: record.listing, status: :confirmed })
+      :listed => result == :stored(message)
+      :reported if message.status is :confirmed => result == :stored(message)
+      else => result == :stored(message) or result is :ignored(_)
     }
   }
 
-  // A withdrawal takes a listing down, however late it comes and whatever the clock says.
-  claim if message.status is not :listed and held is some(record) and record.status is :listed {
-    @records.get(id) is some(kept) and kept.status is not :listed
+  // It takes down a later listing of the same stay too. Nothing else that's earlier has any effect.
+  claim if is_earlier and held is some(record) {
+    if message.status is not :listed and record.status is :listed {
+      result is :stored(kept)
+        and kept.listing == record.listing
+        and kept.status == (if is_own { :confirmed } else { :reported })
+    } else {
+      result is :ignored(:relisted)
+    }
   }
 
-  // One that has overtaken its listing is remembered too, unless it's already due to be forgotten.
-  claim if message.status is not :listed and held is none {
-    @records.get(id) == (if clock < deadline(@policy, message) { message } else { none })
-  }
-
-  // A poster answers a withdrawal with its own last version, which replaces any unconfirmed one.
-  claim if message.status is not :listed
-      and id.poster == @id
-      and held is some(own)
-      and own.status is :listed {
-    @records.get(id) == Record { listing: own.listing, status: :confirmed }
-  }
-
-  claim if message.status is :confirmed and held is some(record) and record.status is :reported {
-    @records.get(id) == message
-  }
-
-  // A listing is passed along just as it came, and never displaces a withdrawal.
-  claim if message.status is :listed and not is_noted and result is :stored(record) {
-    record == message and not (held is some(earlier) and earlier.status is not :listed)
+  // One that has overtaken its listing is remembered, unless it's already due to be forgotten.
+  claim if message.status is not :listed and is_later {
+    result
+      == (if clock < deadline(policy, message) { :stored(message) } else { :ignored(:outlived) })
   }
 
   // No message changes a note, or makes a new version.
@@ -233,25 +258,34 @@ pub fn Node.receive(edit self, message: Record, clock: Time) -> Receipt {
     :ignored(_) => identical(self, old self)
   }
 
+  // The animal was listed again by a poster that hadn't heard of its adoption.
+  if @records.get(message.listing.id) is some(later)
+      and later.status is :listed
+      and later.listing.number > message.listing.number
+      and message.is_withdrawal() {
+    return :stored(@withdraw(later.listing))
+  }
+
   if @objection(message, clock) is some(reason) { return :ignored(reason) }
 
   // Once the poster hears of an adoption it stops renewing, and by saying which version was its
   // last, it lets everyone forget sooner.
   if message.listing.id.poster == @id
       and @records.get(message.listing.id) is some(own)
-      and own.status is :listed {
+      and own.status is :listed
+      and own.listing.number == message.listing.number {
     return :stored(@withdraw(own.listing))
   }
 
-  // With a version to go by, a note makes a withdrawal that other nodes can use.
-  if @notes.has(message.listing.id) and not message.is_withdrawal() {
+  // Other nodes may be showing this listing, and a withdrawal of it will tell them.
+  if not message.is_withdrawal() and @knows_adopted(message.listing) {
     return :stored(@withdraw(message.listing))
   }
 
   :stored(@store(message))
 }
 
-// Drops a listing's record if its time has come, and returns whether it did. It's safe to call this
+// Drops an animal's record if its time has come, and returns whether it did. It's safe to call this
 // late, or never.
 pub fn Node.forget_if_due(edit self, id: AnimalId, clock: Time) -> Bool {
   claim result == (old @records.get(id) is some(held) and clock >= deadline(@policy, held))
@@ -267,7 +301,7 @@ pub fn Node.forget_if_due(edit self, id: AnimalId, clock: Time) -> Bool {
   true
 }
 
-// Drops a listing's note if its time has come, and returns what it dropped.
+// Drops an animal's note if its time has come, and returns what it dropped.
 pub fn Node.forget_note_if_due(edit self, id: AnimalId, clock: Time) -> Note? {
   claim if old @notes.get(id) is some(note) and clock >= note_deadline(@policy, note) {
     result == note
@@ -293,7 +327,11 @@ pub fn Node.would_share(self, record: Record, clock: Time) -> Bool {
 
 fn Node.objection(self, message: Record, clock: Time) -> Ignored? {
   held = @records.get(message.listing.id)
-  if held is some(record) and not message.supersedes(record) {
+  if held is some(record) and record.listing.number > message.listing.number { return :relisted }
+
+  // A record of an earlier listing counts for nothing here.
+  is_held = held?.listing.number == message.listing.number
+  if is_held and held is some(record) and not message.supersedes(record) {
     return if record.is_withdrawal() and not message.is_withdrawal() {
       :withdrawn
     } else {
@@ -303,7 +341,7 @@ fn Node.objection(self, message: Record, clock: Time) -> Ignored? {
 
   // Even a withdrawal that's due to be forgotten replaces a record that would be kept for longer.
   if message.is_withdrawal() {
-    return if held is none and clock >= @policy.forget_at(message) { :outlived } else { none }
+    return if not is_held and clock >= @policy.forget_at(message) { :outlived } else { none }
   }
 
   // A poster that took an old version back could renew it, and so get its renewals twice.
@@ -314,6 +352,11 @@ fn Node.objection(self, message: Record, clock: Time) -> Ignored? {
   }
 
   none
+}
+
+// Whether a withdrawal or a note here speaks for a listing that has just arrived.
+fn Node.knows_adopted(self, listing: Listing) -> Bool {
+  (@records.get(listing.id) is some(held) and held.is_withdrawal()) or @notes.has(listing.id)
 }
 
 fn Node.expiry_after(self, lifetime: Span, clock: Time) -> Time {
@@ -327,12 +370,21 @@ fn Node.open_listing(self, id: AnimalId) -> Listing {
   record.listing
 }
 
+fn Node.publish(edit self, take listing: Listing) -> Record {
+  @histories[listing.id] = History { latest: listing }
+  @store(Record { listing, status: :listed })
+}
+
 fn Node.withdraw(edit self, take listing: Listing) -> Record {
   status: Status = if listing.id.poster == @id { :confirmed } else { :reported }
   @store(Record { listing, status })
 }
 
 fn Node.store(edit self, take record: Record) -> Record {
+  if record.is_withdrawal() and edit @histories.get(record.listing.id) is some(history) {
+    history.is_adopted = true
+  }
+
   @records[record.listing.id] = record
   record
 }

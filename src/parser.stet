@@ -54,6 +54,8 @@ fn Parser.read_step(edit self, words: [Str]) -> Step {
     ["post", at, animal, span] => :act(@node(at), :post(animal, read_span(span)))
     ["renew", at, animal] => :act(@node(at), :renew(@animal(animal), @policy.lifetime))
     ["renew", at, animal, span] => :act(@node(at), :renew(@animal(animal), read_span(span)))
+    ["relist", at, animal] => :act(@node(at), :relist(@animal(animal), @policy.lifetime))
+    ["relist", at, animal, span] => :act(@node(at), :relist(@animal(animal), read_span(span)))
     ["adopt", at, animal] => :act(@node(at), :adopt(@animal(animal)))
     ["link" | "cut", a, b, ..] if a == b => fail Problem {
       text: "a link needs two different nodes",
@@ -83,6 +85,7 @@ table usage(command: Str) -> Str? {
   "nodes"       => "nodes NAME..."
   "post"        => "post NODE ANIMAL [SPAN]"
   "renew"       => "renew NODE ANIMAL [SPAN]"
+  "relist"      => "relist NODE ANIMAL [SPAN]"
   "adopt"       => "adopt NODE ANIMAL"
   "link"        => "link NODE NODE [SPAN]"
   "cut"         => "cut NODE NODE"

@@ -12,6 +12,8 @@ test "every kind of line is read" {
     post b Rex 5s
     renew a Zoë
     renew b Rex 6s
+    relist a Zoë
+    relist b Rex 7s
     adopt b Zoë
     cut a b
     clock a -1s
@@ -33,6 +35,8 @@ test "every kind of line is read" {
     :act(1, :post("Rex", 5)),
     :act(0, :renew("Zoë", 10)),
     :act(1, :renew("Rex", 6)),
+    :act(0, :relist("Zoë", 10)),
+    :act(1, :relist("Rex", 7)),
     :act(1, :adopt("Zoë")),
     :cut(0, 1),
     :clock(0, -1),
@@ -56,6 +60,7 @@ test "any number is read as it was written, whatever the policy" (policy: Policy
     nodes a b
     post b Rex {span}s
     renew a Rex {span}s
+    relist a Rex {span}s
     link a b {span}s
     clock a {span}s
     clock b +{span}s
@@ -66,6 +71,7 @@ test "any number is read as it was written, whatever the policy" (policy: Policy
   expect scenario.steps == [
     :act(1, :post("Rex", span)),
     :act(0, :renew("Rex", span)),
+    :act(0, :relist("Rex", span)),
     :link(0, 1, span),
     :clock(0, span),
     :clock(1, span),
@@ -99,6 +105,8 @@ fn problem_with(line: Str) -> Text {
 test "a mistake is reported with its line" {
   expect problem_with("dance") == "unknown command: dance"
   expect problem_with("adopt a") == "expected: adopt NODE ANIMAL"
+  expect problem_with("relist a") == "expected: relist NODE ANIMAL [SPAN]"
+  expect problem_with("relist a Rix") == "no earlier line posts Rix"
   expect problem_with("crash c") == "no earlier line declares the node c"
   expect problem_with("adopt a Rix") == "no earlier line posts Rix"
   expect problem_with("post b Rex") == "there's already a listing named Rex"

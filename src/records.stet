@@ -19,15 +19,16 @@ pub data AnimalId { poster: NodeId, serial: Int }
 
 pub AnimalId is Ordered
 
-// One version of a listing. A renewal makes a new version with the same id.
-pub data Listing { id: AnimalId, animal: Text, renewals: Renewals, expires: Time }
+// One version of a listing. An animal's listings are numbered from 1, and a renewal makes a new
+// version with the same number.
+pub data Listing { id: AnimalId, animal: Text, number: Int = 1, renewals: Renewals, expires: Time }
 
 pub type Status =
   | listed
   | reported   // It's withdrawn, but the poster may not know, and may still be renewing it.
   | confirmed  // The poster has withdrawn it, so this version is its last.
 
-// All that a node knows about a listing. A message is just a copy of a record.
+// All that a node knows about an animal's listings. A message is just a copy of a record.
 pub data Record { listing: Listing, status: Status }
 
 // An adoption at a node other than the poster, which can't know what else the poster has made. It

@@ -54,7 +54,7 @@ fn describe_policy(policy: Policy) -> Text {
 
 fn describe(what: Happening, scenario: Scenario) -> Text {
   match what {
-    :acted(record) => "{verb_for(record)} {record.listing.animal}, {fate(record, scenario.policy)}"
+    :acted(record) => "{describe_act(record)}, {fate(record, scenario.policy)}"
     :noted(note) => {
       due = scenario.policy.forget_note_at(note)
       "notes {note.animal}'s adoption, to remember until {format(due)}"
@@ -63,11 +63,11 @@ fn describe(what: Happening, scenario: Scenario) -> Text {
     :was_down(action) => "can't {describe_action(action)}: it's down"
     :received(message, from, receipt) => describe_receipt(message, from, receipt, scenario)
     :missed(message, from) => "misses {describe_message(message, from, scenario.names)}: it's down"
-    :expired(listing) => "stops showing {listing.animal}: it has expired"
-    :unexpired(listing) => "shows {listing.animal} again: its clock went back"
+    :expired(listing) => "stops showing {title(listing)}: it has expired"
+    :unexpired(listing) => "shows {title(listing)} again: its clock went back"
     :forgot(record) => "forgets {describe_record(record)}"
     :forgot_note(note) => "forgets {note.animal}'s adoption"
-    :reappeared(listing) => "SHOWS {listing.animal} AGAIN, AFTER ITS WITHDRAWAL"
+    :reappeared(listing) => "SHOWS {title(listing)} AGAIN, AFTER ITS WITHDRAWAL"
   }
 }
 
@@ -76,8 +76,10 @@ fn describe_receipt(message: Record, from: NodeId?, receipt: Receipt, scenario: 
   match receipt {
     :ignored(why) => "ignores {subject}: {why.reason}"
     :stored(record) => {
-      verb = if record == message {
+      verb: Text = if record == message {
         "gets"
+      } else if record.listing.number != message.listing.number {
+        "withdraws {title(record.listing)} on"
       } else if message.is_withdrawal() {
         "confirms"
       } else {
@@ -89,9 +91,15 @@ fn describe_receipt(message: Record, from: NodeId?, receipt: Receipt, scenario: 
   }
 }
 
-fn verb_for(record: Record) -> Str {
-  if record.is_withdrawal() { return "withdraws" }
-  if record.listing.renewals == 0 { "posts" } else { "renews" }
+fn title(listing: Listing) -> Text {
+  if listing.number == 1 { listing.animal } else { "{listing.animal} ({listing.number})" }
+}
+
+fn describe_act(record: Record) -> Text {
+  name = title(record.listing)
+  if record.is_withdrawal() { return "withdraws {name}" }
+  if record.listing.renewals > 0 { return "renews {name}" }
+  if record.listing.number == 1 { "posts {name}" } else { "relists {name}" }
 }
 
 fn fate(record: Record, policy: Policy) -> Text {
@@ -106,6 +114,7 @@ fn describe_action(action: Action) -> Text {
   match action {
     :post(animal, _) => "post {animal}"
     :renew(animal, _) => "renew {animal}"
+    :relist(animal, _) => "relist {animal}"
     :adopt(animal) => "withdraw {animal}"
   }
 }
@@ -116,12 +125,12 @@ fn describe_message(message: Record, from: NodeId?, names: [Text]) -> Text {
 }
 
 fn describe_record(record: Record) -> Text {
-  Listing { animal, renewals, .. } = record.listing
+  name = title(record.listing)
   match record.status {
-    :listed if renewals == 0 => "{animal}'s listing"
-    :listed => "{animal}'s renewal {renewals}"
-    :reported => "{animal}'s unconfirmed withdrawal"
-    :confirmed => "{animal}'s withdrawal"
+    :listed if record.listing.renewals == 0 => "{name}'s listing"
+    :listed => "{name}'s renewal {record.listing.renewals}"
+    :reported => "{name}'s unconfirmed withdrawal"
+    :confirmed => "{name}'s withdrawal"
   }
 }
 
@@ -147,21 +156,17 @@ fn show(simulation: Simulation, names: [Text], print: fn(Str)) {
 }
 
 fn row(record: Record, policy: Policy, clock: Int, is_up: Bool) -> List<Text> {
-  animal = record.listing.animal
+  name = title(record.listing)
   if record.is_visible(clock) {
     return [
-      animal,
+      name,
       if is_up { "visible" } else { "offline" },
       "until {format(record.listing.expires)}",
     ]
   }
 
   state = if record.is_withdrawal() { "withdrawn" } else { "expired" }
-  [
-    animal,
-    state,
-    "forget at {format(policy.forget_at(record))} = {explain_deadline(record, policy)}",
-  ]
+  [name, state, "forget at {format(policy.forget_at(record))} = {explain_deadline(record, policy)}"]
 }
 
 fn explain_deadline(record: Record, policy: Policy) -> Text {

@@ -21,6 +21,7 @@ pub type Step =
 pub type Action =
   | post(animal: Text, lifetime: Span)
   | renew(animal: Text, lifetime: Span)
+  | relist(animal: Text, lifetime: Span)
   | adopt(animal: Text)
 
 pub type Replayed = everything | listings | withdrawals

@@ -29,7 +29,7 @@ type Timer { due: Time, id: AnimalId }
 type Host {
   is_up: Bool = true,
   timers: Heap<Timer> = Heap(),
-  showing: Set<AnimalId> = Set(),
+  showing: Map<AnimalId, Int> = Map(),                // the number of each animal's listing
   hidden: SortedSet<(Time, AnimalId)> = SortedSet(),  // expired listings, by their expiry
 }
 
@@ -100,6 +100,7 @@ fn Simulation.carry_out(edit self, at: NodeId, action: Action) -> Entry {
   match action {
     :post(animal, lifetime) => Entry { record: @cluster.post(at, animal, lifetime) }
     :renew(animal, lifetime) => Entry { record: @cluster.renew(at, @id_of(animal), lifetime) }
+    :relist(animal, lifetime) => Entry { record: @cluster.relist(at, @id_of(animal), lifetime) }
     :adopt(animal) => @cluster.adopt(at, @id_of(animal), animal)
   }
 }
@@ -143,7 +144,7 @@ fn Simulation.deliver(edit self, to: NodeId, message: Record, from: NodeId?) {
   receipt = @cluster.deliver(to, message)
   @log(to, :received(message, from, receipt))
 
-  // A confirmation, or a withdrawal that comes of a note, is news even to the sender.
+  // A withdrawal that the node has just made is news even to the sender.
   if receipt is :stored(record) {
     @spread(to, record, skip: if record == message { from } else { none })
   }
@@ -168,7 +169,8 @@ fn Simulation.spread(edit self, at: NodeId, record: Record, skip: NodeId?) {
 
 fn Simulation.display(edit self, at: NodeId, listing: Listing) {
   @set_timer(at, listing.id, listing.expires)
-  is_new = @hosts[at].showing.add(listing.id)
+  is_new = @hosts[at].showing.get(listing.id) != listing.number
+  @hosts[at].showing[listing.id] = listing.number
   if is_new and @cluster.has_reappeared(at, listing.id) { @log(at, :reappeared(listing)) }
 }
 
@@ -181,7 +183,7 @@ fn Simulation.review(edit self, at: NodeId, id: AnimalId) {
 fn Simulation.review_record(edit self, at: NodeId, id: AnimalId) {
   record = @cluster.sites[at].node.records.get(id) else return  // An old timer can outlive it.
   if not @cluster.sites[at].node.shows(id, @cluster.clock(at)) {
-    if @hosts[at].showing.swap_remove(id) {
+    if @hosts[at].showing.swap_remove(id) is not none {
       _ = @hosts[at].hidden.add((record.listing.expires, id))
       @log(at, :expired(record.listing))
     }

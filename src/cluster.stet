@@ -2,7 +2,9 @@
 // who has heard what. Any record that a node ever made can be delivered to any node, at any time
 // and any number of times, so this covers whatever a network might do.
 import ./node { Entry, Node, Receipt, is_fair_adoption, is_fair_renewal }
-import ./records { Listing, AnimalId, NodeId, Note, Policy, Record, deadline, note_deadline }
+import ./records {
+  Listing, AnimalId, NodeId, Note, Policy, Record, Relisting, deadline, note_deadline,
+}
 import ./times { Span, Time, max_span }
 
 // How far a clock is ahead of the true time.
@@ -396,9 +398,15 @@ pub fn Cluster.renew(edit self, at: NodeId, id: AnimalId, lifetime: Span) -> Rec
   record
 }
 
-pub fn Cluster.relist(edit self, at: NodeId, id: AnimalId, lifetime: Span) -> Record {
+pub fn Cluster.relist(
+  edit self,
+  at: NodeId,
+  id: AnimalId,
+  lifetime: Span,
+  kind: Relisting,
+) -> Record {
   clock = @clock(at)
-  record = @sites[at].node.relist(id, lifetime, clock)
+  record = @sites[at].node.relist(id, lifetime, kind, clock)
   @issued.add(record)
   @sites[at].seen_live = proof_only(@sites[at].seen_live.with_key(record.listing))
   record

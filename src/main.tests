@@ -768,3 +768,150 @@ test "a site with neither withdrawal nor note left shows a relisting, which is n
     expect run_command("run in") == CommandResult { stdout: expected }
   })
 }
+
+test "a returned animal is listed again, and no message from its last stay takes it down"
+    with scenarios {
+  scenario = """
+    nodes shelter partner
+    link shelter partner
+    post shelter Rex
+    wait 1d
+    adopt shelter Rex
+    wait 4d
+    return shelter Rex
+    replay partner Rex
+    replay shelter Rex withdrawals
+    show
+    wait 15d
+    """
+  expected = """
+    Listings last up to 14d, with up to 3 renewals. Clocks may be off by 1h.
+
+              0s  shelter  posts Rex, to show until 14d
+              0s  partner  gets Rex's listing from shelter, to show until 14d
+              1d  shelter  withdraws Rex, to remember until 14d2h
+              1d  partner  gets Rex's withdrawal from shelter, to remember until 14d2h
+              5d  shelter  relists Rex (2) after its return, to show until 19d
+              5d  partner  gets Rex (2)'s listing from shelter, to show until 19d
+              5d  partner  ignores Rex's listing from a replay: it knows of a later listing
+              5d  partner  ignores Rex's withdrawal from a replay: it knows of a later listing
+              5d  partner  ignores Rex (2)'s listing from a replay: it knows that already
+              5d  shelter  ignores Rex's withdrawal from a replay: it knows of a later listing
+    --- At 5d ---
+    shelter (clock 5d)
+      Rex (2)  visible  until 19d
+    partner (clock 5d)
+      Rex (2)  visible  until 19d
+
+             19d  shelter  stops showing Rex (2): it has expired
+             19d  partner  stops showing Rex (2): it has expired
+           19d2h  shelter  forgets Rex (2)'s listing
+           19d2h  partner  forgets Rex (2)'s listing
+    --- At 20d ---
+    shelter (clock 20d)
+      nothing
+    partner (clock 20d)
+      nothing
+
+    No withdrawn listing reappeared.
+
+    """
+  with_scenario(scenario, () => {
+    expect run_command("run in") == CommandResult { stdout: expected }
+  })
+}
+
+test "a note withdraws a return up to twice the clock error after it, and no later" with scenarios {
+  scenario = """
+    nodes shelter partner
+    link shelter partner
+    post shelter Rex
+    wait 1d
+    adopt partner Rex
+    wait 2h
+    return shelter Rex
+    wait 1s
+    return shelter Rex
+    """
+  expected = """
+    Listings last up to 14d, with up to 3 renewals. Clocks may be off by 1h.
+
+              0s  shelter  posts Rex, to show until 14d
+              0s  partner  gets Rex's listing from shelter, to show until 14d
+              1d  partner  withdraws Rex, to remember until 56d2h
+              1d  partner  notes Rex's adoption, to remember until 57d4h
+              1d  shelter  confirms Rex's unconfirmed withdrawal from partner, to remember until 14d2h
+              1d  partner  gets Rex's withdrawal from shelter, to remember until 14d2h
+            1d2h  shelter  relists Rex (2) after its return, to show until 15d2h
+            1d2h  partner  withdraws Rex (2)'s listing from shelter, to remember until 57d4h
+            1d2h  shelter  confirms Rex (2)'s unconfirmed withdrawal from partner, to remember until 15d4h
+            1d2h  partner  gets Rex (2)'s withdrawal from shelter, to remember until 15d4h
+          1d2h1s  shelter  relists Rex (3) after its return, to show until 15d2h1s
+          1d2h1s  partner  gets Rex (3)'s listing from shelter, to show until 15d2h1s
+    --- At 1d2h1s ---
+    shelter (clock 1d2h1s)
+      Rex (3)  visible  until 15d2h1s
+    partner (clock 1d2h1s)
+      Rex      noted    forget at 57d4h = clock 1d + lifetime 14d + 3 renewals x 14d + 4 x clock error 1h
+      Rex (3)  visible  until 15d2h1s
+
+    No withdrawn listing reappeared.
+
+    """
+  with_scenario(scenario, () => {
+    expect run_command("run in") == CommandResult { stdout: expected }
+  })
+}
+
+test "a relisting or a return is refused for the first reason that applies" with scenarios {
+  scenario = """
+    nodes shelter partner
+    post shelter Rex 3d
+    post shelter Tom 15d
+    return partner Tom
+    return partner Rex
+    relist shelter Rex 15d
+    relist shelter Rex 3d
+    adopt shelter Rex
+    wait 1d
+    return shelter Rex 2d
+    wait 3d
+    relist shelter Rex 0s
+    crash shelter
+    return shelter Rex
+    restart shelter
+    return shelter Rex 1d
+    wait 2d
+    relist shelter Rex
+    """
+  expected = """
+    Listings last up to 14d, with up to 3 renewals. Clocks may be off by 1h.
+
+              0s  shelter  posts Rex, to show until 3d
+              0s  shelter  can't post Tom: a lifetime must be above zero, and at most the longest lifetime
+              0s  partner  can't return Tom: it has no such listing
+              0s  partner  can't return Rex: only its poster can
+              0s  shelter  can't relist Rex: a lifetime must be above zero, and at most the longest lifetime
+              0s  shelter  can't relist Rex: the listing already lasts that long
+              0s  shelter  withdraws Rex, to remember until 3d2h
+              1d  shelter  can't return Rex: the listing already lasts that long
+            3d2h  shelter  forgets Rex's withdrawal
+              4d  shelter  can't relist Rex: the listing was withdrawn
+              4d  shelter  can't return Rex: it's down
+              4d  shelter  relists Rex (2) after its return, to show until 5d
+              5d  shelter  stops showing Rex (2): it has expired
+            5d2h  shelter  forgets Rex (2)'s listing
+              6d  shelter  relists Rex (3), to show until 20d
+    --- At 6d ---
+    shelter (clock 6d)
+      Rex (3)  visible  until 20d
+    partner (clock 6d)
+      nothing
+
+    No withdrawn listing reappeared.
+
+    """
+  with_scenario(scenario, () => {
+    expect run_command("run in") == CommandResult { stdout: expected }
+  })
+}

@@ -185,16 +185,19 @@ fn Model.record_for(self, at: NodeId, action: Action) -> Record {
       listing = Listing { ..last, renewals: last.renewals + 1, expires: @clock(at) + span }
       Record { listing, status: :listed }
     }
-    :relist(animal, span) => {
+    :relist(animal, span, kind) => {
       id = @ids.get(animal) else fail Refusal.unknown
       if id.poster != at { fail Refusal.not_poster }
       history = @history(animal)
       last = history.max_by(record => record.listing.number)?.listing else panic("it was posted")
-      if history.any(record => record.status is not :listed) { fail Refusal.withdrawn }
+      has_left =
+        history.any(record => record.status is not :listed and record.listing.stay == last.stay)
+      if kind is :same_stay and has_left { fail Refusal.withdrawn }
       if span == 0 or span > @policy.lifetime { fail Refusal.bad_lifetime }
       expires = @clock(at) + span
       if history.any(record => record.listing.expires >= expires) { fail Refusal.no_extension }
-      listing = Listing { id, animal, number: last.number + 1, renewals: 0, expires }
+      var listing = Listing { ..last, number: last.number + 1, renewals: 0, expires }
+      if kind is :new_stay { listing.stay = :returned(listing.number, @clock(at)) }
       Record { listing, status: :listed }
     }
     :adopt(animal) => {
@@ -226,6 +229,7 @@ fn Model.receipt_for(self, at: NodeId, message: Record) -> Receipt {
   found = @sites[at].held.get(message.listing.animal)
   if found is some(held) and message.listing.number < held.listing.number {
     if message.status is :listed or held.status is not :listed { return :ignored(:relisted) }
+    if message.listing.stay != held.listing.stay { return :ignored(:relisted) }
     return :stored(Record { ..held, status: if is_own { :confirmed } else { :reported } })
   }
 
@@ -244,9 +248,15 @@ fn Model.receipt_for(self, at: NodeId, message: Record) -> Receipt {
     if is_own { return :ignored(:own_listing) }
     if life_left <= 0 { return :ignored(:expired) }
     if life_left > @policy.lifetime + 2 * @policy.clock_error { return :ignored(:too_long) }
-    is_withdrawn = found is some(held) and held.status is not :listed
-    if is_withdrawn or @sites[at].notes.has(message.listing.animal) {
-      return :stored(Record { ..message, status: :reported })
+    stay = message.listing.stay
+    withdrawal = Record { ..message, status: :reported }
+    if found is some(held) and held.status is not :listed and held.listing.stay == stay {
+      return :stored(withdrawal)
+    }
+
+    if @sites[at].notes.get(message.listing.animal) is some(note) {
+      is_spared = stay is :returned(_, clock) and clock - note.made_at > 2 * @policy.clock_error
+      if not is_spared { return :stored(withdrawal) }
     }
   }
 
@@ -322,7 +332,7 @@ fn random_step(edit rng: random.Rng, policy: Policy, edit posters: List<NodeId>)
 
   pet = rng.between(max(posters.size - 2, 0), posters.size - 1)
   max_skew = policy.clock_error + if rng.chance(0.3) { policy.lifetime } else { 0 }
-  match rng.below(27) {
+  match rng.below(29) {
     0..=2 => :act(posters[pet], :renew("pet{pet}", span))
     3 => :act(at, :renew("pet{pet}", span))
     4..=5 => :act(at, :adopt("pet{pet}"))
@@ -337,7 +347,9 @@ fn random_step(edit rng: random.Rng, policy: Policy, edit posters: List<NodeId>)
     15..=16 => :cut(at, peer)
     17 => :crash(at)
     18..=20 => :restart(at)
-    21..=23 => :act(if rng.chance(0.9) { posters[pet] } else { at }, :relist("pet{pet}", span))
+    21..=22 => :act(posters[pet], :relist("pet{pet}", span, :same_stay))
+    23..=24 => :act(posters[pet], :relist("pet{pet}", span, :new_stay))
+    25 => :act(at, :relist("pet{pet}", span, if rng.chance(0.5) { :same_stay } else { :new_stay }))
     else => :wait(rng.below(4))
   }
 }

@@ -1,7 +1,8 @@
 // The rules that each node follows. A node never sees the true time, only its own clock, which the
 // caller passes in. The caller has to save the node after each change, before it sends anything.
 import ./records {
-  Listing, AnimalId, NodeId, Note, Policy, Record, Status, deadline, note_deadline,
+  Listing, AnimalId, NodeId, Note, Policy, Record, Relisting, Status, Stay, deadline, is_covered,
+  note_deadline,
 }
 import ./times { Span, Time }
 
@@ -140,16 +141,24 @@ pub fn Node.renew(edit self, id: AnimalId, lifetime: Span, clock: Time) -> Recor
 }
 
 // Makes an animal's next listing, whether the last is live, expired or forgotten.
-pub fn Node.relist(edit self, id: AnimalId, lifetime: Span, clock: Time) -> Record {
+pub fn Node.relist(
+  edit self,
+  id: AnimalId,
+  lifetime: Span,
+  kind: Relisting,
+  clock: Time,
+) -> Record {
   if id.poster != @id { fail Refusal.not_poster }
   History { latest, is_adopted } = @histories.get(id) else fail Refusal.unknown
-  if is_adopted { fail Refusal.withdrawn }
+  if is_adopted and kind is :same_stay { fail Refusal.withdrawn }
   expires = @expiry_after(lifetime, clock)
 
   // This listing may replace an earlier one's withdrawal, so it has to outlast all their versions.
   if expires <= latest.expires { fail Refusal.no_extension }
 
-  @publish(Listing { ..latest, number: latest.number + 1, renewals: 0, expires })
+  number = latest.number + 1
+  stay: Stay = if kind is :new_stay { :returned(number, clock) } else { latest.stay }
+  @publish(Listing { ..latest, number, stay, renewals: 0, expires })
 }
 
 // Records an adoption. It works on a listing that has just expired too, since a node with a slower
@@ -206,7 +215,9 @@ pub fn Node.receive(edit self, message: Record, clock: Time) -> Receipt {
     and record.listing.number == message.listing.number
     and record.listing.renewals < message.listing.renewals
   spec would_show = is_live and (is_later or is_renewal) and not is_own
-  spec is_adopted = (old @notes).has(id) or (held is some(record) and record.status is not :listed)
+  spec is_same_stay = held is some(record) and record.listing.stay == message.listing.stay
+  spec is_adopted = (is_same_stay and held is some(record) and record.status is not :listed)
+    or (old @notes.get(id) is some(note) and is_covered(policy, note, message.listing.stay))
 
   // Another node's live listing is shown, unless it's known to be adopted or out of date.
   claim if would_show and not is_adopted { @shows(id, clock) and result == :stored(message) }
@@ -231,7 +242,7 @@ pub fn Node.receive(edit self, message: Record, clock: Time) -> Receipt {
 
   // It takes down a later listing of the same stay too. Nothing else that's earlier has any effect.
   claim if is_earlier and held is some(record) {
-    if message.status is not :listed and record.status is :listed {
+    if message.status is not :listed and record.status is :listed and is_same_stay {
       result is :stored(kept)
         and kept.listing == record.listing
         and kept.status == (if is_own { :confirmed } else { :reported })
@@ -262,7 +273,7 @@ pub fn Node.receive(edit self, message: Record, clock: Time) -> Receipt {
   if @records.get(message.listing.id) is some(later)
       and later.status is :listed
       and later.listing.number > message.listing.number
-      and message.is_withdrawal() {
+      and message.ends_stay_of(later.listing) {
     return :stored(@withdraw(later.listing))
   }
 
@@ -356,7 +367,8 @@ fn Node.objection(self, message: Record, clock: Time) -> Ignored? {
 
 // Whether a withdrawal or a note here speaks for a listing that has just arrived.
 fn Node.knows_adopted(self, listing: Listing) -> Bool {
-  (@records.get(listing.id) is some(held) and held.is_withdrawal()) or @notes.has(listing.id)
+  (@records.get(listing.id) is some(held) and held.ends_stay_of(listing))
+    or (@notes.get(listing.id) is some(note) and @policy.note_covers(note, listing.stay))
 }
 
 fn Node.expiry_after(self, lifetime: Span, clock: Time) -> Time {
@@ -381,7 +393,8 @@ fn Node.withdraw(edit self, take listing: Listing) -> Record {
 }
 
 fn Node.store(edit self, take record: Record) -> Record {
-  if record.is_withdrawal() and edit @histories.get(record.listing.id) is some(history) {
+  if edit @histories.get(record.listing.id) is some(history)
+      and record.ends_stay_of(history.latest) {
     history.is_adopted = true
   }
 

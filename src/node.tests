@@ -41,7 +41,7 @@ test "a renewal can't revive a listing or shorten it" {
   expect shelter.renew(biscuit, each(day, 13 * day), day) fails :no_extension
 }
 
-test "a withdrawal is final, and a returned animal gets a new listing" {
+test "a withdrawal is final, and doesn't cover another post" {
   var shelter = posted().0
   expect shelter.withdrawal_of(biscuit).status == :confirmed
   expect shelter.renew(biscuit, 14 * day, day) fails :withdrawn

@@ -54,8 +54,13 @@ fn Parser.read_step(edit self, words: [Str]) -> Step {
     ["post", at, animal, span] => :act(@node(at), :post(animal, read_span(span)))
     ["renew", at, animal] => :act(@node(at), :renew(@animal(animal), @policy.lifetime))
     ["renew", at, animal, span] => :act(@node(at), :renew(@animal(animal), read_span(span)))
-    ["relist", at, animal] => :act(@node(at), :relist(@animal(animal), @policy.lifetime))
-    ["relist", at, animal, span] => :act(@node(at), :relist(@animal(animal), read_span(span)))
+    ["relist", at, animal] =>
+      :act(@node(at), :relist(@animal(animal), @policy.lifetime, :same_stay))
+    ["relist", at, animal, span] =>
+      :act(@node(at), :relist(@animal(animal), read_span(span), :same_stay))
+    ["return", at, animal] => :act(@node(at), :relist(@animal(animal), @policy.lifetime, :new_stay))
+    ["return", at, animal, span] =>
+      :act(@node(at), :relist(@animal(animal), read_span(span), :new_stay))
     ["adopt", at, animal] => :act(@node(at), :adopt(@animal(animal)))
     ["link" | "cut", a, b, ..] if a == b => fail Problem {
       text: "a link needs two different nodes",
@@ -86,6 +91,7 @@ table usage(command: Str) -> Str? {
   "post"        => "post NODE ANIMAL [SPAN]"
   "renew"       => "renew NODE ANIMAL [SPAN]"
   "relist"      => "relist NODE ANIMAL [SPAN]"
+  "return"      => "return NODE ANIMAL [SPAN]"
   "adopt"       => "adopt NODE ANIMAL"
   "link"        => "link NODE NODE [SPAN]"
   "cut"         => "cut NODE NODE"

@@ -14,6 +14,8 @@ test "every kind of line is read" {
     renew b Rex 6s
     relist a Zoë
     relist b Rex 7s
+    return a Zoë
+    return b Rex 8s
     adopt b Zoë
     cut a b
     clock a -1s
@@ -35,8 +37,10 @@ test "every kind of line is read" {
     :act(1, :post("Rex", 5)),
     :act(0, :renew("Zoë", 10)),
     :act(1, :renew("Rex", 6)),
-    :act(0, :relist("Zoë", 10)),
-    :act(1, :relist("Rex", 7)),
+    :act(0, :relist("Zoë", 10, :same_stay)),
+    :act(1, :relist("Rex", 7, :same_stay)),
+    :act(0, :relist("Zoë", 10, :new_stay)),
+    :act(1, :relist("Rex", 8, :new_stay)),
     :act(1, :adopt("Zoë")),
     :cut(0, 1),
     :clock(0, -1),
@@ -61,6 +65,7 @@ test "any number is read as it was written, whatever the policy" (policy: Policy
     post b Rex {span}s
     renew a Rex {span}s
     relist a Rex {span}s
+    return a Rex {span}s
     link a b {span}s
     clock a {span}s
     clock b +{span}s
@@ -71,7 +76,8 @@ test "any number is read as it was written, whatever the policy" (policy: Policy
   expect scenario.steps == [
     :act(1, :post("Rex", span)),
     :act(0, :renew("Rex", span)),
-    :act(0, :relist("Rex", span)),
+    :act(0, :relist("Rex", span, :same_stay)),
+    :act(0, :relist("Rex", span, :new_stay)),
     :link(0, 1, span),
     :clock(0, span),
     :clock(1, span),
@@ -107,6 +113,8 @@ test "a mistake is reported with its line" {
   expect problem_with("adopt a") == "expected: adopt NODE ANIMAL"
   expect problem_with("relist a") == "expected: relist NODE ANIMAL [SPAN]"
   expect problem_with("relist a Rix") == "no earlier line posts Rix"
+  expect problem_with("return a Rex 1d 1d") == "expected: return NODE ANIMAL [SPAN]"
+  expect problem_with("return a Rix") == "no earlier line posts Rix"
   expect problem_with("crash c") == "no earlier line declares the node c"
   expect problem_with("adopt a Rix") == "no earlier line posts Rix"
   expect problem_with("post b Rex") == "there's already a listing named Rex"

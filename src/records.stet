@@ -19,9 +19,23 @@ pub data AnimalId { poster: NodeId, serial: Int }
 
 pub AnimalId is Ordered
 
+// An animal's time with its poster, which an adoption ends. A clock can read the same at two
+// returns, so the number of the stay's first listing tells them apart.
+pub type Stay = first | returned(number: Int, clock: Time)
+
+// Why an animal is listed again: it's still waiting, or it has been returned.
+pub type Relisting = same_stay | new_stay
+
 // One version of a listing. An animal's listings are numbered from 1, and a renewal makes a new
 // version with the same number.
-pub data Listing { id: AnimalId, animal: Text, number: Int = 1, renewals: Renewals, expires: Time }
+pub data Listing {
+  id: AnimalId,
+  animal: Text,
+  number: Int = 1,
+  stay: Stay = :first,
+  renewals: Renewals,
+  expires: Time,
+}
 
 pub type Status =
   | listed
@@ -39,6 +53,10 @@ pub fn Record.is_withdrawal(self) -> Bool { @status is not :listed }
 
 pub fn Record.is_visible(self, clock: Time) -> Bool {
   @status is :listed and clock < @listing.expires
+}
+
+pub fn Record.ends_stay_of(self, listing: Listing) -> Bool {
+  @is_withdrawal() and @listing.stay == listing.stay
 }
 
 // Whether this is later news than another record of the same listing.
@@ -76,6 +94,21 @@ pub fn Policy.forget_note_at(self, note: Note) -> Time {
 
   first_expiry = note.made_at + @clock_spread() + @lifetime
   first_expiry + @renewals * @lifetime + @clock_spread()
+}
+
+// Whether a stay could have begun before a note was made, if both clocks are good.
+pub fn Policy.note_covers(self, note: Note, stay: Stay) -> Bool {
+  claim result == is_covered(self, note, stay)
+
+  match stay {
+    :first => true
+    :returned(_, clock) => clock <= note.made_at + @clock_spread()
+  }
+}
+
+// A note spares only a stay that began with a return more than twice the clock error after it.
+pub spec fn is_covered(policy: Policy, note: Note, stay: Stay) -> Bool {
+  not (stay is :returned(_, clock) and clock > note.made_at + 2 * policy.clock_error)
 }
 
 // These two are the table in README.md, written apart from the code that they check.

@@ -99,7 +99,9 @@ fn describe_act(record: Record) -> Text {
   name = title(record.listing)
   if record.is_withdrawal() { return "withdraws {name}" }
   if record.listing.renewals > 0 { return "renews {name}" }
-  if record.listing.number == 1 { "posts {name}" } else { "relists {name}" }
+  if record.listing.number == 1 { return "posts {name}" }
+  is_return = record.listing.stay is :returned(number, _) and number == record.listing.number
+  if is_return { "relists {name} after its return" } else { "relists {name}" }
 }
 
 fn fate(record: Record, policy: Policy) -> Text {
@@ -114,7 +116,8 @@ fn describe_action(action: Action) -> Text {
   match action {
     :post(animal, _) => "post {animal}"
     :renew(animal, _) => "renew {animal}"
-    :relist(animal, _) => "relist {animal}"
+    :relist(animal, _, :same_stay) => "relist {animal}"
+    :relist(animal, _, :new_stay) => "return {animal}"
     :adopt(animal) => "withdraw {animal}"
   }
 }

@@ -1,6 +1,6 @@
 // What a simulation is asked to do.
 import ./cluster { Skew }
-import ./records { NodeId, Policy }
+import ./records { NodeId, Policy, Relisting }
 import ./times { Span }
 
 // A node's id is the position of its name. No two posts are for the same animal's name.
@@ -21,7 +21,7 @@ pub type Step =
 pub type Action =
   | post(animal: Text, lifetime: Span)
   | renew(animal: Text, lifetime: Span)
-  | relist(animal: Text, lifetime: Span)
+  | relist(animal: Text, lifetime: Span, Relisting)
   | adopt(animal: Text)
 
 pub type Replayed = everything | listings | withdrawals

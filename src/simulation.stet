@@ -100,7 +100,9 @@ fn Simulation.carry_out(edit self, at: NodeId, action: Action) -> Entry {
   match action {
     :post(animal, lifetime) => Entry { record: @cluster.post(at, animal, lifetime) }
     :renew(animal, lifetime) => Entry { record: @cluster.renew(at, @id_of(animal), lifetime) }
-    :relist(animal, lifetime) => Entry { record: @cluster.relist(at, @id_of(animal), lifetime) }
+    :relist(animal, lifetime, kind) => Entry {
+      record: @cluster.relist(at, @id_of(animal), lifetime, kind),
+    }
     :adopt(animal) => @cluster.adopt(at, @id_of(animal), animal)
   }
 }

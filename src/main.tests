@@ -915,3 +915,49 @@ test "a relisting or a return is refused for the first reason that applies" with
     expect run_command("run in") == CommandResult { stdout: expected }
   })
 }
+
+test "each listing that was made before the adoption reappears, and none after it" with scenarios {
+  scenario = """
+    nodes shelter hub mirror
+    link shelter hub
+    post shelter Rex 1d
+    relist shelter Rex 2d
+    adopt mirror Rex
+    relist shelter Rex 3d
+    clock mirror +57d
+    clock mirror 0s
+    replay mirror Rex
+    """
+  with_scenario(scenario, () => {
+    output = run_command("run in -q")
+    expect output.exit_code == 1
+    expect output.stdout.lines().filter(line => line.contains("SHOWS")) == [
+      "          0s  mirror   SHOWS Rex AGAIN, AFTER ITS WITHDRAWAL",
+      "          0s  mirror   SHOWS Rex (2) AGAIN, AFTER ITS WITHDRAWAL",
+    ]
+  })
+}
+
+test "a mirror withdraws a relisting on a very late withdrawal, and tells its sender"
+    with scenarios {
+  scenario = """
+    nodes shelter partner mirror
+    link shelter partner
+    post shelter Rex
+    cut shelter partner
+    link partner mirror 100d
+    adopt partner Rex
+    wait 99d
+    link partner mirror
+    link shelter mirror
+    relist shelter Rex
+    wait 1d
+    """
+  events = """
+            100d  mirror   ignores Rex's listing from partner: it knows of a later listing
+            100d  mirror   withdraws Rex (2) on Rex's unconfirmed withdrawal from partner, to remember until 155d2h
+            100d  partner  gets Rex (2)'s unconfirmed withdrawal from mirror, to remember until 155d2h
+            100d  shelter  confirms Rex (2)'s unconfirmed withdrawal from mirror, to remember until 113d2h
+    """
+  with_scenario(scenario, () => { expect run_command("run in").stdout.contains(events) })
+}

@@ -1,4 +1,5 @@
-import ./records { Status }
+import random
+import ./records { Relisting, Status }
 import ./times { day, hour }
 
 const policy = Policy { lifetime: 14 * day, renewals: 2, clock_error: hour }
@@ -140,4 +141,80 @@ test "a record is forgotten before a note that's due with it" {
   ])
   expect simulation.run(:clock(2, 50 * day)).map(event => event.what)
     is [:forgot(_), :forgot_note(_)]
+}
+
+test "a poster that has forgotten its listing can't relist after a withdrawal of that same stay" {
+  var simulation = chain()
+  kind = each(Relisting.all)
+  _ = simulation.run_all([
+    :cut(0, 1),
+    :act(1, :adopt("Biscuit")),
+    :wait(day),
+    :act(0, :relist("Biscuit", 14 * day, kind)),
+    :wait(20 * day),
+    :link(0, 1, 0),
+    :wait(each(0, 100 * day)),
+  ])
+  outcome = simulation.run(:act(0, :relist("Biscuit", day, :same_stay)))[0].what
+  expect if kind is :same_stay { outcome is :refused(_, :withdrawn) } else { outcome is :acted(_) }
+}
+
+// The numbers are tiny, so that steps often land exactly on a deadline. Clocks stay within 1s.
+fn random_step(edit rng: random.Rng) -> Step {
+  at = rng.below(3)
+  match rng.below(16) {
+    0..=1 => :act(at, :relist("Biscuit", rng.between(1, 4), :same_stay))
+    2..=3 => :act(at, :relist("Biscuit", rng.between(1, 4), :new_stay))
+    4 => :act(0, :renew("Biscuit", 4))
+    5 => :act(at, :adopt("Biscuit"))
+    6..=7 => :replay(at, "Biscuit", if rng.chance(0.5) { :listings } else { :withdrawals })
+    8..=10 => :clock(at, rng.between(-1, 1))
+    11 => :link(at, (at + 1) % 3, rng.below(4))
+    12 => :cut(at, (at + 1) % 3)
+    else => :wait(rng.between(1, 2))
+  }
+}
+
+// This goes by what the staff did and when, and not by the stays and notes that the nodes keep.
+test "with good clocks, an adoption hides every earlier listing and spares a later return" (
+  seed: Int,
+) {
+  var rng = random.new(seed)
+  var simulation = Simulation(Policy { lifetime: 4, renewals: rng.below(3), clock_error: 1 }, 3)
+  var made = 1
+  var made_before_adoption = [0; 3]
+  var last_adoption: Time? = none
+  var first_spared: Int? = none
+  _ = simulation.run(:act(0, :post("Biscuit", 4)))
+  for _ in 0..300 {
+    step = random_step(edit rng)
+    if step is :act(at, :adopt(_)) {
+      made_before_adoption[at] = made
+      last_adoption = simulation.cluster.now
+      first_spared = none
+    }
+
+    for event in simulation.run(step) {
+      if event.what is :acted(_) and step is :act(at, :relist(_, _, kind)) {
+        expect at == 0
+        made += 1
+        if kind is :new_stay and last_adoption is some(time) and event.time - time > 4 {
+          first_spared = first_spared else made
+        }
+      }
+
+      expect event.what is not :reappeared(_)
+      :received(_, _, :stored(record)) = event.what else continue
+      if not record.is_withdrawal() {
+        expect record.listing.number > made_before_adoption[event.at]
+      } else if first_spared is some(number) {
+        expect record.listing.number < number
+      }
+    }
+
+    for at in simulation.showing_biscuit() {
+      shown = simulation.cluster.sites[at].node.records[biscuit]
+      expect shown.listing.number > made_before_adoption[at]
+    }
+  }
 }

@@ -58,3 +58,15 @@ awk 'BEGIN {
   }
 }' | timeout 20 "$PROGRAM" run - --quiet > out
 test "$(grep -c '  visible ' out)" = 200000
+
+# One animal on a ring of ten nodes, which is relisted, adopted and returned 50,000 times over.
+awk 'BEGIN {
+  for (i = 0; i < 10; i++) print "nodes n" i
+  for (i = 0; i < 10; i++) print "link n" i, "n" (i + 1) % 10, "1m"
+  print "post n0 Rex"
+  for (i = 0; i < 50000; i++) {
+    print "wait 1h\nrelist n0 Rex\nadopt n" i % 10, "Rex\nwait 5h\nreturn n0 Rex"
+  }
+  print "wait 1h\nreplay n5 Rex"
+}' | timeout 20 "$PROGRAM" run - --quiet > out
+test "$(grep -c '^  Rex (100001)  visible ' out)" = 10

@@ -3,11 +3,14 @@
 import ./records { AnimalId, NodeId, Record }
 import ./times { Span, Time }
 
-pub data Message { from: NodeId, to: NodeId, record: Record, arrives: Time, number: Int }
+pub data Message { from: NodeId, to: NodeId, record: Record }
+
+// A message on its way. There can be millions, so each has just its record's position on the tape.
+type Envelope { from: NodeId, to: NodeId, id: AnimalId, position: Size, arrives: Time, number: Int }
 
 pub type Network {
   delays: List<Map<NodeId, Span>>,  // each node's links, by the node at the other end
-  in_flight: Heap<Message> = Heap(),
+  in_flight: Heap<Envelope> = Heap(),
   sent_count: Int = 0,
   tape: Map<AnimalId, Set<Record>> = Map(),
 }
@@ -32,20 +35,25 @@ pub fn Network.peers(self, of: NodeId) -> List<NodeId> { @delays[of].keys() }
 pub fn Network.send(edit self, from: NodeId, to: NodeId, record: Record, now: Time) {
   require @delays[from].has(to)
 
-  message = Message { from, to, record, arrives: now + @delays[from][to], number: @sent_count }
-  @in_flight.push(message, arrives_first)
+  id = record.listing.id
+  edit taped = @tape.get_or_insert(id, Set())
+  position = taped.position(record) else taped.size
+  if position == taped.size { taped.add(record) }
+
+  arrives = now + @delays[from][to]
+  @in_flight.push(Envelope { from, to, id, position, arrives, number: @sent_count }, arrives_first)
   @sent_count += 1
-  @tape.get_or_insert(record.listing.id, Set()).add(record)
 }
 
 pub fn Network.next_arrival(self) -> Time? { @in_flight.peek()?.arrives }
 
 pub fn Network.take_arrived(edit self, now: Time) -> Message? {
   if (try @next_arrival()) > now { return none }
-  @in_flight.pop(arrives_first)
+  Envelope { from, to, id, position, .. } = try @in_flight.pop(arrives_first)
+  Message { from, to, record: @tape[id].key_at(position) }
 }
 
 // Each different record of an animal that was ever sent, oldest first.
 pub fn Network.carried(self, id: AnimalId) -> List<Record> { @tape.get(id)?.keys() else [] }
 
-fn arrives_first(a: Message, b: Message) -> Bool { (a.arrives, a.number) < (b.arrives, b.number) }
+fn arrives_first(a: Envelope, b: Envelope) -> Bool { (a.arrives, a.number) < (b.arrives, b.number) }

@@ -1,9 +1,11 @@
 // All the nodes together, with what only an observer knows: the true time, each clock's error, and
 // who has heard what. Any record that a node ever made can be delivered to any node, at any time
 // and any number of times, so this covers whatever a network might do.
-import ./node { Entry, Node, Receipt, is_fair_adoption, is_fair_renewal }
+import ./node {
+  Entry, Node, Receipt, is_fair_adoption, is_fair_relisting, is_fair_renewal, is_known_adopted,
+}
 import ./records {
-  Listing, AnimalId, NodeId, Note, Policy, Record, Relisting, deadline, note_deadline,
+  Listing, AnimalId, NodeId, Note, Policy, Record, Relisting, deadline, is_covered, note_deadline,
 }
 import ./times { Span, Time, max_span }
 
@@ -25,12 +27,18 @@ pub data Site {
   seen_live: ProofOnly<SpecSet<Listing>> = proof_only(SpecSet<Listing>()),
 }
 
+// A return that was accepted, with the number of the listing that it made and its true time.
+pub data Return { id: AnimalId, number: Int, time: Time }
+
 pub type Cluster {
   pub readonly policy: Policy,
   pub readonly now: Time = 0,
   pub readonly sites: List<Site>,
   issued: Set<Record> = Set(),  // every record that any node has made
-  adopted: ProofOnly<SpecSet<AnimalId>> = proof_only(SpecSet<AnimalId>()),
+  returns: ProofOnly<SpecSet<Return>> = proof_only(SpecSet<Return>()),
+
+  // The true time at which each animal's adoption was last recorded.
+  adopted: ProofOnly<SpecMap<AnimalId, Time>> = proof_only(SpecMap<AnimalId, Time>()),
 }
   // A node whose clock has been good never shows a listing whose withdrawal it has heard of.
   claim every site in @sites {
@@ -54,8 +62,9 @@ pub type Cluster {
     }
   }
 
-  // A live listing that has reached a node is shown there until it expires or the node hears of its
-  // withdrawal, if that node's clock and the poster's have been good.
+  // A live listing that has reached a node is shown there until it expires, the node hears of its
+  // withdrawal or a later listing displaces it, if that node's clock and the poster's have been
+  // good.
   claim every site in @sites {
     every listing in site.seen_live.keys() {
       if site.has_kept_time
@@ -63,18 +72,18 @@ pub type Cluster {
           and @sites[listing.id.poster].has_kept_time
           and @now + site.skew < listing.expires
           and not has_heard(site, listing) {
-        holds_until(site.node, listing.id, listing.expires)
+        holds_or_later(site.node, listing)
       }
     }
   }
 
-  // Whatever the clocks do, nothing but its withdrawal takes down a live listing or shortens it.
+  // Whatever the clocks do, only its withdrawal or a later listing's record takes down a live
+  // listing, and nothing shortens it.
   claim every method {
     every at, site in old @sites {
-      every id, held in site.node.records {
+      every _, held in site.node.records {
         if held.status is :listed and old @now + site.skew < held.listing.expires {
-          has_heard(@sites[at], held.listing)
-            or holds_until(@sites[at].node, id, held.listing.expires)
+          has_heard(@sites[at], held.listing) or holds_or_later(@sites[at].node, held.listing)
         }
       }
     }
@@ -97,7 +106,7 @@ pub type Cluster {
   claim every record in @issued { record.listing.renewals <= @policy.renewals }
   claim every first in @issued {
     every record in @issued {
-      if record.listing.id == first.listing.id and first.listing.renewals == 0 {
+      if is_same_listing(record.listing, first.listing) and first.listing.renewals == 0 {
         record.listing.expires <= first.listing.expires + record.listing.renewals * @policy.lifetime
       }
     }
@@ -141,6 +150,9 @@ pub type Cluster {
       }
     }
   }
+  claim every method {
+    every returned in old @returns.keys() { @returns.has(returned) }
+  }
   claim every method except [set_skew] {
     every at, site in old @sites { @sites[at].has_kept_time == site.has_kept_time }
   }
@@ -150,93 +162,148 @@ pub type Cluster {
     }
   }
 
-  // The rest says why the first three claims go on holding.
+  // The rest says why the first three claims and `a_return_outlives_old_adoptions` go on holding.
   claim every at, site in @sites { site.node.id == at and site.node.policy == @policy }
   claim every site in @sites {
     if site.has_kept_time { -@policy.clock_error <= site.skew <= @policy.clock_error }
   }
 
-  // A new listing's id is never one that's been used.
-  claim every record in @issued {
-    record.listing.id.poster < @sites.size
-      and record.listing.id.serial < @sites[record.listing.id.poster].node.next_serial
-  }
+  // The observer knows of no listing that hasn't been made, so a new one starts afresh.
+  claim every record in @issued { is_in_history(@sites, record.listing) }
   claim every site in @sites {
-    every listing in site.seen_live.keys() {
-      listing.id.poster < @sites.size
-        and listing.id.serial < @sites[listing.id.poster].node.next_serial
+    every _, history in site.node.histories {
+      @issued.has(Record { listing: history.latest, status: :listed })
     }
   }
   claim every site in @sites {
-    every id, _ in site.told_adopted {
-      id.poster < @sites.size and id.serial < @sites[id.poster].node.next_serial
+    every listing in site.seen_live.keys() { @issued.has(Record { listing, status: :listed }) }
+  }
+  claim every site in @sites {
+    every id, count in site.told_adopted { has_listings(@sites, id, count) }
+  }
+  claim every returned in @returns.keys() {
+    has_listings(@sites, returned.id, returned.number) and returned.time <= @now
+  }
+  claim every site in @sites {
+    every heard in site.heard_withdrawn {
+      any record in @issued {
+        record.status is not :listed
+          and record.listing.id == heard.0
+          and record.listing.number == heard.1
+      }
     }
   }
 
   // While a poster holds its listing, it holds the newest version.
   claim every record in @issued {
     if @sites[record.listing.id.poster].node.records.get(record.listing.id) is some(own)
-        and own.status is :listed {
+        and own.status is :listed
+        and own.listing.number == record.listing.number {
       record.status is not :confirmed
         and record.listing.renewals <= own.listing.renewals
-        and record.listing.expires <= own.listing.expires
         and last_expiry(@policy, own) <= last_expiry(@policy, record)
     }
   }
 
-  // Any one record puts a limit on all the versions of its listing.
+  // Any one record puts a limit on all the versions of its listing, and gives their stay.
   claim every record in @issued {
     every other in @issued {
-      if other.listing.id == record.listing.id {
+      if is_same_listing(other.listing, record.listing) {
         other.listing.expires <= last_expiry(@policy, record)
+          and other.listing.stay == record.listing.stay
       }
     }
   }
 
-  // A good clock lets go of a withdrawal only when that limit has passed on all good clocks.
+  // A listing outlasts all the earlier ones, so its record can stand in for their withdrawals.
+  claim every record in @issued {
+    every other in @issued {
+      if other.listing.id == record.listing.id and other.listing.number < record.listing.number {
+        other.listing.expires < record.listing.expires
+      }
+    }
+  }
+
+  // A good clock lets go of either only when that limit has passed on all good clocks.
   claim every site in @sites {
     every heard in site.heard_withdrawn {
-      spec id = heard.0
       if site.has_kept_time {
-        (site.node.records.get(id) is some(held) and held.status is not :listed)
+        (site.node.records.get(heard.0) is some(held) and rules_out(held, heard.1))
           or any record in @issued {
-            record.listing.id == id and last_expiry(@policy, record) + @policy.clock_error <= @now
+            record.listing.id == heard.0
+              and rules_out(record, heard.1)
+              and deadline(@policy, record) <= @now + @policy.clock_error
           }
       }
     }
   }
 
-  // With good clocks, the time of a note puts a limit on each version of its listing.
+  // With good clocks, a note covers the listings that were made before it, and limits their
+  // versions.
   claim every site in @sites {
-    every id, note in site.node.notes {
-      every record in @issued {
-        if record.listing.id == id and has_good_clocks(@sites, site, id) {
-          record.listing.expires <= noted_expiry(@policy, note, record.listing.renewals)
-        }
+    every record in @issued {
+      if was_told(@sites, site, record.listing)
+          and site.node.notes.get(record.listing.id) is some(note) {
+        is_covered(@policy, note, record.listing.stay)
+          and record.listing.expires <= noted_expiry(@policy, note, record.listing.renewals)
       }
     }
   }
 
-  // So an adoption leaves a withdrawal or a note for as long as it matters. Only a poster that has
-  // forgotten its listing needs neither, since it never takes it back.
+  // So an adoption leaves a note for as long as it matters. Only a poster needs none, since it
+  // never takes its own listing back.
   claim every site in @sites {
-    every id, _ in site.told_adopted {
-      every record in @issued {
-        if record.listing.id == id and has_good_clocks(@sites, site, id) {
-          has_heard(site, record.listing)
-            or site.node.notes.has(id)
-            or (not site.node.records.has(id)
-              and (id.poster == site.node.id
-                or record.listing.expires + @policy.clock_error <= @now))
-        }
+    every record in @issued {
+      if was_told(@sites, site, record.listing) {
+        site.node.notes.has(record.listing.id)
+          or record.listing.id.poster == site.node.id
+          or record.listing.expires + @policy.clock_error <= @now
       }
+    }
+  }
+  claim every site in @sites {
+    every _, held in site.node.records {
+      held.status is not :listed or not was_told(@sites, site, held.listing)
+    }
+  }
+
+  // With good clocks, a note is made within one clock error of its adoption, and a stay begins
+  // within one of its return. So a withdrawn stay began at most three after the last adoption.
+  claim every id: AnimalId {
+    if @adopted.get(id) is some(time) { time <= @now }
+  }
+  claim every site in @sites {
+    every id, note in site.node.notes {
+      if site.has_kept_time and @adopted.get(id) is some(time) {
+        note.made_at <= time + @policy.clock_error
+      }
+    }
+  }
+  claim every record in @issued {
+    if @sites[record.listing.id.poster].has_kept_time
+        and record.listing.stay is :returned(_, clock) {
+      clock <= @now + @policy.clock_error
+    }
+  }
+  claim every returned in @returns.keys() {
+    every record in @issued {
+      if record.listing.id == returned.id
+          and record.listing.number >= returned.number
+          and @sites[record.listing.id.poster].has_kept_time {
+        record.listing.stay is :returned(_, clock) and returned.time <= clock + @policy.clock_error
+      }
+    }
+  }
+  claim every record in @issued {
+    if record.status is not :listed and all_kept_time(@sites) {
+      began_near_adoption(@policy, @adopted, record.listing)
     }
   }
 
   // A later version never expires sooner.
   claim every record in @issued {
     every other in @issued {
-      if other.listing.id == record.listing.id
+      if is_same_listing(other.listing, record.listing)
           and other.listing.renewals <= record.listing.renewals {
         other.listing.expires <= record.listing.expires
       }
@@ -264,7 +331,7 @@ pub type Cluster {
           and listing.id.poster < @sites.size
           and @sites[listing.id.poster].has_kept_time {
         has_heard(site, listing)
-          or holds_until(site.node, listing.id, listing.expires)
+          or holds_or_later(site.node, listing)
           or listing.expires + @policy.clock_error <= @now
       }
     }
@@ -276,10 +343,62 @@ pub proof fn nothing_is_kept_forever(cluster: Cluster, first: Record, at: NodeId
   require cluster.issued.has(first), first.listing.renewals == 0, at < cluster.sites.size
 
   spec policy = cluster.policy
-  claim if cluster.sites[at].node.records.get(first.listing.id) is some(held) {
+  claim if cluster.sites[at].node.records.get(first.listing.id) is some(held)
+      and held.listing.number == first.listing.number {
     deadline(policy, held)
       <= first.listing.expires + policy.renewals * policy.lifetime + 2 * policy.clock_error
   }
+}
+
+// With good clocks, an animal that's returned more than four clock errors after its last adoption
+// has no withdrawal anywhere, of that listing or any later one.
+pub proof fn a_return_outlives_old_adoptions(cluster: Cluster, returned: Return) {
+  require cluster.returns.has(returned), all_kept_time(cluster.sites)
+  require if cluster.adopted.get(returned.id) is some(time) {
+    time + 4 * cluster.policy.clock_error < returned.time
+  }
+
+  claim every record in cluster.issued {
+    if record.listing.id == returned.id and record.listing.number >= returned.number {
+      record.status is :listed
+    }
+  }
+
+  claim every site in cluster.sites {
+    every heard in site.heard_withdrawn { heard.0 != returned.id or heard.1 < returned.number }
+  }
+}
+
+// With good clocks, whatever can make a node withdraw a listing goes back to a recent adoption.
+proof fn known_adoption_is_near(cluster: Cluster, at: NodeId, message: Record) {
+  require at < cluster.sites.size, cluster.issued.has(message)
+
+  claim if all_kept_time(cluster.sites)
+      and (message.status is not :listed
+        or is_known_adopted(cluster.sites[at].node, message.listing)) {
+    began_near_adoption(cluster.policy, cluster.adopted, message.listing)
+  }
+}
+
+spec fn is_same_listing(a: Listing, b: Listing) -> Bool { a.id == b.id and a.number == b.number }
+
+spec fn all_kept_time(sites: [Site]) -> Bool {
+  every site in sites { site.has_kept_time }
+}
+
+// Whether a version is no later than the last that its poster remembers making.
+spec fn is_in_history(sites: [Site], listing: Listing) -> Bool {
+  listing.id.poster < sites.size
+    and sites[listing.id.poster].node.histories.get(listing.id) is some(history)
+    and listing.number <= history.latest.number
+    and listing.expires <= history.latest.expires
+}
+
+// Whether an animal has been posted, and has had at least so many listings.
+spec fn has_listings(sites: [Site], id: AnimalId, count: Int) -> Bool {
+  id.poster < sites.size
+    and sites[id.poster].node.histories.get(id) is some(history)
+    and count <= history.latest.number
 }
 
 // Whether a site has made or received a listing's withdrawal.
@@ -287,14 +406,42 @@ spec fn has_heard(site: Site, listing: Listing) -> Bool {
   site.heard_withdrawn.has((listing.id, listing.number))
 }
 
-// Whether a node holds a version of the listing that it will show until its clock reads `expiry`.
-spec fn holds_until(node: Node, id: AnimalId, expiry: Int) -> Bool {
-  node.records.get(id) is some(held) and held.status is :listed and held.listing.expires >= expiry
+// Whether a node will show the listing for at least as long as this version says, or else holds a
+// record of a later listing.
+spec fn holds_or_later(node: Node, listing: Listing) -> Bool {
+  node.records.get(listing.id) is some(held)
+    and (held.listing.number > listing.number
+      or (held.listing.number == listing.number
+        and held.status is :listed
+        and held.listing.expires >= listing.expires))
 }
 
 // Whether a site's clock has always been good, and so has that of a listing's poster.
 spec fn has_good_clocks(sites: [Site], site: Site, id: AnimalId) -> Bool {
   site.has_kept_time and id.poster < sites.size and sites[id.poster].has_kept_time
+}
+
+// Whether a site was told of an adoption after a listing was made, and both their clocks are good.
+spec fn was_told(sites: [Site], site: Site, listing: Listing) -> Bool {
+  has_good_clocks(sites, site, listing.id)
+    and site.told_adopted.get(listing.id) is some(count)
+    and listing.number <= count
+}
+
+// Whether a listing's stay began at most three clock errors after the animal's last adoption.
+spec fn began_near_adoption(
+  policy: Policy,
+  adopted: SpecMap<AnimalId, Time>,
+  listing: Listing,
+) -> Bool {
+  adopted.get(listing.id) is some(time)
+    and if listing.stay is :returned(_, clock) { clock <= time + 3 * policy.clock_error }
+}
+
+// Whether a node that holds this record turns away the animal's listing with that number.
+spec fn rules_out(record: Record, number: Int) -> Bool {
+  record.listing.number > number
+    or (record.listing.number == number and record.status is not :listed)
 }
 
 // The latest that any version of a record's listing can expire, including those not yet made.
@@ -336,8 +483,8 @@ pub fn Cluster.has_reappeared(self, at: NodeId, id: AnimalId) -> Bool {
 
   site = @sites[at]
   number = site.node.records.get(id)?.listing.number else return false
-  was_told = site.told_adopted.get(id) is some(count) and number <= count
-  (site.heard_withdrawn.has((id, number)) or was_told) and site.node.shows(id, @clock(at))
+  is_adopted = site.told_adopted.get(id) is some(count) and number <= count
+  (site.heard_withdrawn.has((id, number)) or is_adopted) and site.node.shows(id, @clock(at))
 }
 
 pub fn Cluster.advance_to(edit self, time: Time) {
@@ -405,10 +552,40 @@ pub fn Cluster.relist(
   lifetime: Span,
   kind: Relisting,
 ) -> Record {
+  claim succeeds
+    == is_fair_relisting(old @sites[at].node, id, lifetime, kind, @now + @sites[at].skew)
+  claim if succeeds {
+    result.listing.expires == @now + @sites[at].skew + lifetime
+      and @sites[at].node.records.get(id) == result
+      and result.listing.renewals == 0
+  }
+
+  // It comes after every version that the animal has had, and outlasts them all.
+  claim if succeeds {
+    every earlier in old @issued {
+      if earlier.listing.id == id {
+        earlier.listing.number < result.listing.number
+          and earlier.listing.expires < result.listing.expires
+      }
+    }
+  }
+
+  claim if succeeds and kind is :new_stay {
+    @returns.has(Return { id, number: result.listing.number, time: @now })
+  }
+
+  // Only its poster lists an animal again.
+  claim every record in @issued { (old @issued).has(record) or record.listing.id.poster == at }
+
   clock = @clock(at)
   record = @sites[at].node.relist(id, lifetime, kind, clock)
   @issued.add(record)
   @sites[at].seen_live = proof_only(@sites[at].seen_live.with_key(record.listing))
+  if kind is :new_stay {
+    @returns =
+      proof_only(@returns.with_key(Return { id, number: record.listing.number, time: @now }))
+  }
+
   record
 }
 
@@ -416,7 +593,13 @@ pub fn Cluster.adopt(edit self, at: NodeId, id: AnimalId, animal: Str) -> Entry 
   // A note only outlasts a listing that has been posted already.
   require id.poster < @sites.size, @sites[id.poster].node.histories.has(id)
 
-  claim @sites[at].told_adopted.has(id)
+  // It counts against every listing that the animal has had so far.
+  claim every record in @issued {
+    if record.listing.id == id {
+      @sites[at].told_adopted.get(id) is some(count) and record.listing.number <= count
+    }
+  }
+
   claim succeeds == is_fair_adoption(old @sites[at].node, id)
   claim if old @sites[at].node.records.get(id) is some(held) and held.status is :listed {
     has_heard(@sites[at], held.listing)
@@ -426,7 +609,14 @@ pub fn Cluster.adopt(edit self, at: NodeId, id: AnimalId, animal: Str) -> Entry 
     @sites[at].node.notes.get(id) is some(note) and note.made_at == @now + @sites[at].skew
   }
 
-  claim @adopted == if succeeds { (old @adopted).with_key(id) } else { old @adopted }
+  // It replaces no other note.
+  claim every other, site in old @sites {
+    every noted, note in site.node.notes {
+      (other == at and noted == id) or @sites[other].node.notes.get(noted) == note
+    }
+  }
+
+  claim @adopted == if succeeds { (old @adopted).with_entry(id, @now) } else { old @adopted }
 
   clock = @clock(at)
   @sites[at].told_adopted[id] = @sites[id.poster].node.histories[id].latest.number
@@ -436,7 +626,15 @@ pub fn Cluster.adopt(edit self, at: NodeId, id: AnimalId, animal: Str) -> Entry 
     @sites[at].hear(withdrawal)
   }
 
-  @adopted = proof_only(@adopted.with_key(id))
+  prove every other, held in @sites[at].node.records {
+    (old @sites[at].node.records).get(other) == held or has_heard(@sites[at], held.listing)
+  }
+
+  prove every _, held in @sites[at].node.records {
+    held.status is :listed or has_heard(@sites[at], held.listing)
+  }
+
+  @adopted = proof_only(@adopted.with_entry(id, @now))
   entry
 }
 
@@ -449,6 +647,15 @@ pub fn Cluster.deliver(edit self, at: NodeId, message: Record) -> Receipt {
   }
 
   clock = @clock(at)
+
+  // A withdrawn listing that nothing here rules out any more has expired on a good clock.
+  prove if @sites[at].has_kept_time and has_heard(@sites[at], message.listing) {
+    (@sites[at].node.records.get(message.listing.id) is some(held)
+        and rules_out(held, message.listing.number))
+      or message.listing.expires <= @now + @sites[at].skew
+  }
+
+  proof known_adoption_is_near(self, at, message)
   spec before = @sites[at].node
   spec sites_before = @sites
   spec issued_before = @issued
@@ -468,6 +675,13 @@ pub fn Cluster.deliver(edit self, at: NodeId, message: Record) -> Receipt {
     }
   }
 
+  // A new withdrawal comes from another of the same stay, or from a note that covers the stay.
+  prove if all_kept_time(sites_before)
+      and receipt is :stored(record)
+      and record.status is not :listed {
+    began_near_adoption(@policy, @adopted, record.listing)
+  }
+
   @sites[at].hear(message)
   if receipt is :stored(record) {
     @issued.add(record)
@@ -478,20 +692,76 @@ pub fn Cluster.deliver(edit self, at: NodeId, message: Record) -> Receipt {
     @sites[at].seen_live = proof_only(@sites[at].seen_live.with_key(message.listing))
   }
 
-  // So every note that's left still limits the versions of its listing.
+  // A listing that's still unwithdrawn here is one whose withdrawal this message didn't bring.
+  prove every id, held in @sites[at].node.records {
+    if held.status is :listed and has_heard(@sites[at], held.listing) {
+      has_heard(sites_before[at], held.listing)
+        and (before.records.get(id) == held
+          or (held == message
+            and clock < message.listing.expires
+            and not (before.records.get(id) is some(earlier)
+              and rules_out(earlier, message.listing.number))))
+    }
+  }
+
+  // What the node was keeping up stays up unless it's withdrawn, and so does a live message.
+  prove every listing: Listing {
+    if holds_or_later(before, listing) or has_heard(sites_before[at], listing) {
+      holds_or_later(@sites[at].node, listing) or has_heard(@sites[at], listing)
+    }
+  }
+
+  prove if message.status is :listed
+      and clock < message.listing.expires
+      and has_good_clocks(sites_before, sites_before[at], message.listing.id) {
+    holds_or_later(@sites[at].node, message.listing) or has_heard(@sites[at], message.listing)
+  } by {
+    prove message.listing.expires <= clock + @policy.lifetime + 2 * @policy.clock_error
+    prove if message.listing.id.poster == at {
+      holds_or_later(before, message.listing) or has_heard(sites_before[at], message.listing)
+    }
+
+    prove if before.records.get(message.listing.id) is some(held) {
+      issued_before.has(held)
+        and (held.status is :listed or has_heard(sites_before[at], held.listing))
+    }
+  }
+
+  // Each poster's latest version is the same, and still limits all of that animal's records.
   prove every other, site in @sites {
-    site.has_kept_time == sites_before[other].has_kept_time
-      and every id, note in site.node.notes { sites_before[other].node.notes.get(id) == note }
+    site.has_kept_time == sites_before[other].has_kept_time and every id: AnimalId {
+      site.node.histories.get(id)?.latest == sites_before[other].node.histories.get(id)?.latest
+    }
+  }
+
+  prove every other, site in @sites {
+    every id, history in site.node.histories {
+      sites_before[other].node.histories.get(id) is some(earlier)
+        and earlier.latest == history.latest
+    }
   }
 
   prove every site in @sites {
-    every id, note in site.node.notes {
-      every record in issued_before {
-        if record.listing.id == id and has_good_clocks(@sites, site, id) {
-          record.listing.expires <= noted_expiry(@policy, note, record.listing.renewals)
-        }
-      }
+    every _, history in site.node.histories {
+      issued_before.has(Record { listing: history.latest, status: :listed })
     }
+  }
+
+  prove every record in issued_before { is_in_history(@sites, record.listing) }
+
+  prove every id, held in @sites[at].node.records {
+    before.records.get(id) == held or receipt == :stored(held)
+  }
+
+  prove every _, held in @sites[at].node.records { @issued.has(held) }
+  prove every other, site in @sites {
+    every _, held in site.node.records { @issued.has(held) }
+  } by {
+    cases other == at
+  }
+
+  prove if all_kept_time(@sites) { all_kept_time(sites_before) } by {
+    prove every other, site in sites_before { @sites[other].has_kept_time and site.has_kept_time }
   }
 
   receipt

@@ -25,6 +25,41 @@ pub type Node {
   // A poster needs no notes, since it knows all that it has made.
   claim every id, note in @notes { note.id == id and id.poster != @id }
 
+  // No listing is left unwithdrawn beside a note that covers it.
+  claim every id, note in @notes {
+    if @records.get(id) is some(held) and held.status is :listed {
+      not is_covered(@policy, note, held.listing.stay)
+    }
+  }
+
+  // Only a poster has a history, and any listing of its own that it holds is the latest there.
+  claim every id, history in @histories {
+    history.latest.id == id
+      and id.poster == @id
+      and id.serial < @next_serial
+      and if history.latest.stay is :returned(number, _) { number <= history.latest.number }
+  }
+  claim every id, held in @records {
+    if id.poster == @id and held.status is :listed {
+      @histories.get(id) is some(history)
+        and history.latest == held.listing
+        and not history.is_adopted
+    }
+  }
+
+  // A history is kept for good, and says whether the poster ever held a withdrawal of this stay.
+  claim every id, history in @histories {
+    if holds_withdrawal(@records, id, history.latest.stay) { history.is_adopted }
+  }
+  claim every method {
+    every id, before in old @histories {
+      @histories.get(id) is some(after)
+        and after.is_adopted
+          == (holds_withdrawal(@records, id, after.latest.stay)
+            or (before.is_adopted and before.latest.stay == after.latest.stay))
+    }
+  }
+
 // Why a node won't do what its operator asked.
 pub table Refusal  | reason: Str {
   bad_lifetime     | "a lifetime must be above zero, and at most the longest lifetime"
@@ -63,18 +98,45 @@ pub spec fn is_fair_renewal(node: Node, id: AnimalId, lifetime: Int, clock: Int)
     and clock < held.listing.expires < clock + lifetime
 }
 
+// Whether a node has to list an animal again: it's the poster, a stay that's to go on hasn't been
+// withdrawn, and the span is a fair one for a post and outlasts the latest version.
+pub spec fn is_fair_relisting(
+  node: Node,
+  id: AnimalId,
+  lifetime: Int,
+  kind: Relisting,
+  clock: Int,
+) -> Bool {
+  id.poster == node.id
+    and node.histories.get(id) is some(history)
+    and (kind is :new_stay or not history.is_adopted)
+    and 0 < lifetime <= node.policy.lifetime
+    and history.latest.expires < clock + lifetime
+}
+
 // Whether a node has to accept an adoption: it isn't the poster, or it holds the listing and not
 // its withdrawal.
 pub spec fn is_fair_adoption(node: Node, id: AnimalId) -> Bool {
   id.poster != node.id or (node.records.get(id) is some(held) and held.status is :listed)
 }
 
-// Whether a step has left every other listing's record and note as they were.
+// Whether a node holds a withdrawal of a listing's stay, or a note that covers that stay.
+pub spec fn is_known_adopted(node: Node, listing: Listing) -> Bool {
+  holds_withdrawal(node.records, listing.id, listing.stay)
+    or (node.notes.get(listing.id) is some(note) and is_covered(node.policy, note, listing.stay))
+}
+
+spec fn holds_withdrawal(records: Map<AnimalId, Record>, id: AnimalId, stay: Stay) -> Bool {
+  records.get(id) is some(held) and held.status is not :listed and held.listing.stay == stay
+}
+
+// Whether a step has left every other animal's record, note and history as they were.
 spec fn differs_only_at(before: Node, after: Node, id: AnimalId) -> Bool {
   every other: AnimalId {
     other == id
       or (after.records.get(other) == before.records.get(other)
-        and after.notes.get(other) == before.notes.get(other))
+        and after.notes.get(other) == before.notes.get(other)
+        and after.histories.get(other) == before.histories.get(other))
   }
 }
 
@@ -96,12 +158,18 @@ pub fn Node.post(edit self, animal: Str, lifetime: Span, clock: Time) -> Record 
     result.status is :listed
       and result.listing.id == AnimalId { poster: @id, serial: old @next_serial }
       and result.listing.animal == animal
+      and result.listing.number == 1
+      and result.listing.stay is :first
       and result.listing.renewals == 0
       and result.listing.expires == clock + lifetime
   }
 
   claim if succeeds {
     @records.get(result.listing.id) == result and differs_only_at(old self, self, result.listing.id)
+  }
+
+  claim if succeeds {
+    @histories.get(result.listing.id) == History { latest: result.listing }
   }
 
   expires = @expiry_after(lifetime, clock)
@@ -120,6 +188,8 @@ pub fn Node.renew(edit self, id: AnimalId, lifetime: Span, clock: Time) -> Recor
       and result.status is :listed
       and result.listing.id == id
       and result.listing.animal == held.listing.animal
+      and result.listing.number == held.listing.number
+      and result.listing.stay == held.listing.stay
       and result.listing.renewals == held.listing.renewals + 1
       and result.listing.expires == clock + lifetime
   }
@@ -148,6 +218,28 @@ pub fn Node.relist(
   kind: Relisting,
   clock: Time,
 ) -> Record {
+  claim succeeds == is_fair_relisting(old self, id, lifetime, kind, clock)
+  claim if fails { identical(self, old self) }
+
+  // It lasts as a post does, and only a return begins a stay.
+  claim if succeeds {
+    old @histories.get(id) is some(history)
+      and result.status is :listed
+      and result.listing.id == id
+      and result.listing.animal == history.latest.animal
+      and result.listing.number == history.latest.number + 1
+      and result.listing.renewals == 0
+      and result.listing.expires == clock + lifetime
+      and match kind {
+        :same_stay => result.listing.stay == history.latest.stay
+        :new_stay => result.listing.stay == :returned(result.listing.number, clock)
+      }
+  }
+
+  claim if succeeds {
+    @records.get(id) == result and differs_only_at(old self, self, id)
+  }
+
   if id.poster != @id { fail Refusal.not_poster }
   History { latest, is_adopted } = @histories.get(id) else fail Refusal.unknown
   if is_adopted and kind is :same_stay { fail Refusal.withdrawn }
@@ -189,13 +281,15 @@ pub fn Node.adopt(edit self, id: AnimalId, animal: Str, clock: Time) -> Entry {
     return Entry { record: @withdraw(listing) }
   }
 
-  note = Note { id, animal, made_at: clock }
-  @notes[id] = note
-  if @records.get(id) is some(held) and held.status is :listed {
-    return Entry { record: @withdraw(held.listing), note }
+  record: Record? = if @records.get(id) is some(held) and held.status is :listed {
+    @withdraw(held.listing)
+  } else {
+    none
   }
 
-  Entry { record: none, note }
+  note = Note { id, animal, made_at: clock }
+  @notes[id] = note
+  Entry { record, note }
 }
 
 pub fn Node.receive(edit self, message: Record, clock: Time) -> Receipt {
@@ -216,8 +310,7 @@ pub fn Node.receive(edit self, message: Record, clock: Time) -> Receipt {
     and record.listing.renewals < message.listing.renewals
   spec would_show = is_live and (is_later or is_renewal) and not is_own
   spec is_same_stay = held is some(record) and record.listing.stay == message.listing.stay
-  spec is_adopted = (is_same_stay and held is some(record) and record.status is not :listed)
-    or (old @notes.get(id) is some(note) and is_covered(policy, note, message.listing.stay))
+  spec is_adopted = is_known_adopted(old self, message.listing)
 
   // Another node's live listing is shown, unless it's known to be adopted or out of date.
   claim if would_show and not is_adopted { @shows(id, clock) and result == :stored(message) }
@@ -257,8 +350,19 @@ pub fn Node.receive(edit self, message: Record, clock: Time) -> Receipt {
       == (if clock < deadline(policy, message) { :stored(message) } else { :ignored(:outlived) })
   }
 
+  // Nothing is withdrawn except on a withdrawal of the same stay, or a note that covers it.
+  claim if result is :stored(record) and record.status is not :listed {
+    (message.status is not :listed or is_adopted)
+      and (record.listing.number == message.listing.number
+        or record.listing.stay == message.listing.stay)
+  }
+
   // No message changes a note, or makes a new version.
   claim identical(@notes, old @notes)
+  claim every other: AnimalId {
+    @histories.get(other)?.latest == (old @histories).get(other)?.latest
+  }
+
   claim if result is :stored(record) {
     record.listing == message.listing or (held is some(own) and record.listing == own.listing)
   }
@@ -383,8 +487,16 @@ fn Node.open_listing(self, id: AnimalId) -> Listing {
 }
 
 fn Node.publish(edit self, take listing: Listing) -> Record {
+  proved require listing.id.poster == @id, listing.id.serial < @next_serial
+  proved require if listing.stay is :returned(number, _) { number <= listing.number }
+  proved require if @histories.get(listing.id) is some(history) and history.is_adopted {
+    listing.stay != history.latest.stay
+  }
+
+  record = Record { listing, status: :listed }
   @histories[listing.id] = History { latest: listing }
-  @store(Record { listing, status: :listed })
+  @records[listing.id] = record
+  record
 }
 
 fn Node.withdraw(edit self, take listing: Listing) -> Record {
@@ -393,6 +505,11 @@ fn Node.withdraw(edit self, take listing: Listing) -> Record {
 }
 
 fn Node.store(edit self, take record: Record) -> Record {
+  proved require record.is_withdrawal() or record.listing.id.poster != @id
+  proved require if not record.is_withdrawal() and @notes.get(record.listing.id) is some(note) {
+    not is_covered(@policy, note, record.listing.stay)
+  }
+
   if edit @histories.get(record.listing.id) is some(history)
       and record.ends_stay_of(history.latest) {
     history.is_adopted = true

@@ -626,6 +626,7 @@ pub fn Cluster.adopt(edit self, at: NodeId, id: AnimalId, animal: Str) -> Entry 
     @sites[at].hear(withdrawal)
   }
 
+  // The only new record is a withdrawal that the site has now heard of.
   prove every other, held in @sites[at].node.records {
     (old @sites[at].node.records).get(other) == held or has_heard(@sites[at], held.listing)
   }
@@ -749,6 +750,7 @@ pub fn Cluster.deliver(edit self, at: NodeId, message: Record) -> Receipt {
 
   prove every record in issued_before { is_in_history(@sites, record.listing) }
 
+  // The only new record is the one on the receipt, which has been issued.
   prove every id, held in @sites[at].node.records {
     before.records.get(id) == held or receipt == :stored(held)
   }
@@ -760,6 +762,7 @@ pub fn Cluster.deliver(edit self, at: NodeId, message: Record) -> Receipt {
     cases other == at
   }
 
+  // A delivery mends no clock.
   prove if all_kept_time(@sites) { all_kept_time(sites_before) } by {
     prove every other, site in sites_before { @sites[other].has_kept_time and site.has_kept_time }
   }

@@ -1,19 +1,25 @@
 # Notes
 
 ## Open questions
-None.
+- **Should a withdrawn listing stay down after a `drop`?** Say that Rex is withdrawn and returned,
+  and a partner drops Rex (2), which had replaced the withdrawal. Judged "as at any site without a
+  record", as the ticket asks, a late copy of the first listing would show, and break rule 1. So
+  rule 1 wins: the drop is accepted, but the site ignores just that listing, with "it remembers the
+  withdrawal". README.md describes the *mark* that it keeps for this. Refusing such a drop would
+  also keep the rule, but would leave the staff no way to take Rex down.
 
 ## Rules that must always hold
 1. Once a site has made or received a withdrawal, it never shows that listing again, even after it
-   forgets the withdrawal or a later listing replaces it, as long as its own clock stays within the
-   stated error.
+   forgets the withdrawal or a later listing replaces it, and even if that one is dropped, as long
+   as its own clock stays within the stated error.
 2. Passing a listing along never extends its life.
 3. Only the original poster can renew a listing, or list its animal again.
 4. No site shows a listing once its own clock has reached the expiry.
 5. Every withdrawal can be forgotten, at a time that the site works out for itself.
 6. While its clock and the poster's are good, a site shows a live listing that reaches it, unless it
    was withdrawn or its adoption noted there, and goes on until it expires or is withdrawn. But a
-   record of a later listing of the animal displaces it.
+   record of a later listing of the animal displaces it, and the site's staff can drop it, until it
+   arrives again.
 7. A withdrawal only ever comes from an adoption that someone recorded.
 8. A post, renewal, relisting, return or adoption that keeps to the rules is accepted. All but an
    adoption expire at the poster's clock plus the span asked for, which is at most the longest
@@ -25,6 +31,10 @@ None.
 11. With good clocks, an adoption recorded more than 4 × clock error before a `return` never takes
     down the new stay.
 12. A site holds at most one record of an animal, so it never shows it twice at once.
+13. A drop changes nothing at any other site, or about any other animal, and never makes a
+    withdrawal or a note.
+14. After an accepted drop, the site doesn't show the animal until a listing of it arrives again,
+    whatever its clock does.
 
 ## Other rules
 - Any site may record an adoption, even while the poster is unreachable. It ends the animal's
@@ -32,7 +42,8 @@ None.
 - A name is posted once in a scenario, even if that post was refused. Under another name an animal
   is a different one, which no earlier withdrawal or note covers.
 - Renewals are capped, or a withdrawal that the poster hasn't heard of could never be forgotten.
-- A crash keeps a node's records and notes: each step counts as saved before anything is sent.
+- A crash keeps a node's records, notes and marks: each step counts as saved before anything is
+  sent.
 - Nodes don't lie. Messages are lost, delayed, reordered and replayed, but never forged, and all
   nodes share one policy.
 - A poster whose clock jumps far ahead may lose its listing, and can then neither renew nor withdraw
@@ -41,11 +52,15 @@ None.
 - `adopt` is refused with "it has no such listing" at a poster that has forgotten its listing, and
   anywhere if the post was refused. At a poster that holds a withdrawal, it's refused with "the
   listing was withdrawn".
-- Only a withdrawal that the poster held stops a `relist`. A refused `adopt` doesn't, and nor does a
-  withdrawal that the poster ignored.
+- Only a withdrawal that the poster held stops a `relist`, and not one that it ignored. An `adopt`
+  that the poster refuses changes nothing, so it doesn't stop one either.
 - A message is about an earlier or a later listing than the record that the site holds. A site with
   no record, even the poster, never says "it knows of a later listing".
-- A message that a site would have ignored without its note is ignored for the same reason.
+- A message that a site would have ignored without its note is ignored for the same reason, unless
+  that reason is a mark. A mark only stops a listing that would otherwise be shown.
+- After a drop, any live version of any of the animal's listings can show, even one that's older
+  than what was dropped, unless the site made or received that very listing's withdrawal, or a note
+  covers it.
 - When a clock's jump or a restart makes both a record and its note due, the record is forgotten
   first, whichever deadline was earlier.
 - Showing a listing is a reappearance only if the site made or received that listing's withdrawal,

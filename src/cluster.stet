@@ -639,6 +639,10 @@ pub fn Cluster.adopt(edit self, at: NodeId, id: AnimalId, animal: Str) -> Entry 
   entry
 }
 
+pub fn Cluster.drop_listing(edit self, at: NodeId, id: AnimalId) -> Listing {
+  @sites[at].node.drop_listing(id)
+}
+
 pub fn Cluster.deliver(edit self, at: NodeId, message: Record) -> Receipt {
   require @issued.has(message)  // The network doesn't forge messages.
 

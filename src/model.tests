@@ -158,6 +158,12 @@ fn Model.act(edit self, at: NodeId, action: Action) {
   }
 
   record = @record_for(at, action) catch refusal { return @log(at, :refused(action, refusal)) }
+  if action is :drop(animal) {
+    @sites[at].held.swap_remove(animal)
+    @sites[at].showing.swap_remove(animal)
+    return @log(at, :dropped(record.listing))
+  }
+
   if action is :post(animal, _) {
     @ids[animal] = record.listing.id
     @sites[at].posts += 1
@@ -203,6 +209,12 @@ fn Model.record_for(self, at: NodeId, action: Action) -> Record {
     :adopt(animal) => {
       listing = @listed(at, animal)
       Record { listing, status: if listing.id.poster == at { :confirmed } else { :reported } }
+    }
+    :drop(animal) => {
+      held = @sites[at].held.get(animal) else fail Refusal.unknown
+      if held.listing.id.poster == at { fail Refusal.own_listing }
+      if held.status is not :listed { fail Refusal.withdrawn }
+      held
     }
   }
 }
@@ -313,7 +325,8 @@ fn animal_of(what: Happening) -> Text {
   match what {
     :acted(record) | :received(record, _, _) | :missed(record, _) | :forgot(record) =>
       record.listing.animal
-    :expired(listing) | :unexpired(listing) | :reappeared(listing) => listing.animal
+    :expired(listing) | :unexpired(listing) | :reappeared(listing) | :dropped(listing) =>
+      listing.animal
     :noted(note) | :forgot_note(note) => note.animal
     :refused(_, _) | :was_down(_) => ""
   }
@@ -321,7 +334,12 @@ fn animal_of(what: Happening) -> Text {
 
 // The numbers are tiny, so that steps often land exactly on a deadline. Some spans are too long or
 // empty, and some clocks are far past their limit.
-fn random_step(edit rng: random.Rng, policy: Policy, edit posters: List<NodeId>) -> Step {
+fn random_step(
+  edit rng: random.Rng,
+  policy: Policy,
+  edit posters: List<NodeId>,
+  drop_chance: F64,
+) -> Step {
   at = rng.below(size)
   peer = (at + rng.between(1, size - 1)) % size
   span = if rng.chance(0.5) { policy.lifetime } else { rng.between(0, policy.lifetime + 1) }
@@ -331,6 +349,7 @@ fn random_step(edit rng: random.Rng, policy: Policy, edit posters: List<NodeId>)
   }
 
   pet = rng.between(max(posters.size - 2, 0), posters.size - 1)
+  if rng.chance(drop_chance) { return :act(at, :drop("pet{pet}")) }
   max_skew = policy.clock_error + if rng.chance(0.3) { policy.lifetime } else { 0 }
   match rng.below(29) {
     0..=2 => :act(posters[pet], :renew("pet{pet}", span))
@@ -358,8 +377,9 @@ test "the simulation agrees with a plain model, event for event" (seed: Int) {
   var rng = random.new(seed), posters = List<NodeId>()
   policy = Policy { lifetime: rng.between(1, 8), renewals: rng.below(4), clock_error: rng.below(3) }
   var simulation = Simulation(policy, size), model = Model { policy }
+  drop_chance = each(0.0, 0.15)
   for _ in 0..400 {
-    step = random_step(edit rng, policy, edit posters)
+    step = random_step(edit rng, policy, edit posters, drop_chance)
     events = simulation.run(step)
     expect events.map(event => event.time).is_sorted()
     expect in_order(events) == in_order(model.run(step, events))

@@ -65,6 +65,7 @@ pub table Refusal  | reason: Str {
   bad_lifetime     | "a lifetime must be above zero, and at most the longest lifetime"
   not_poster       | "only its poster can"
   unknown          | "it has no such listing"
+  own_listing      | "the listing is its own"
   withdrawn        | "the listing was withdrawn"
   expired          | "the listing has expired"
   no_renewals_left | "no renewals are left"
@@ -84,8 +85,8 @@ pub table Ignored | reason: Str {
 
 pub type Receipt = stored(Record) | ignored(Ignored)
 
-// What a node keeps when it does as its operator asked.
-pub data Entry { record: Record?, note: Note? = none }
+// What a node keeps or discards when it does as its operator asked.
+pub data Entry { record: Record?, note: Note? = none, dropped: Listing? = none }
 
 // Whether a node has to accept a renewal: it's the poster, the listing is live and has a renewal
 // left, and the span is within the longest lifetime and moves the expiry later.
@@ -292,6 +293,14 @@ pub fn Node.adopt(edit self, id: AnimalId, animal: Str, clock: Time) -> Entry {
   Entry { record, note }
 }
 
+// Discards this node's copy of another's listing, whether it's showing or has expired.
+pub fn Node.drop_listing(edit self, id: AnimalId) -> Listing {
+  if id.poster == @id and @records.has(id) { fail Refusal.own_listing }
+  listing = @open_listing(id)
+  @records.swap_remove(id)
+  listing
+}
+
 pub fn Node.receive(edit self, message: Record, clock: Time) -> Receipt {
   spec id = message.listing.id
   spec held = old @records.get(id)
@@ -400,8 +409,8 @@ pub fn Node.receive(edit self, message: Record, clock: Time) -> Receipt {
   :stored(@store(message))
 }
 
-// Drops an animal's record if its time has come, and returns whether it did. It's safe to call this
-// late, or never.
+// Forgets an animal's record if its time has come, and returns whether it did. It's safe to call
+// this late, or never.
 pub fn Node.forget_if_due(edit self, id: AnimalId, clock: Time) -> Bool {
   claim result == (old @records.get(id) is some(held) and clock >= deadline(@policy, held))
   claim if result {
@@ -416,7 +425,7 @@ pub fn Node.forget_if_due(edit self, id: AnimalId, clock: Time) -> Bool {
   true
 }
 
-// Drops an animal's note if its time has come, and returns what it dropped.
+// Forgets an animal's note if its time has come, and returns what it forgot.
 pub fn Node.forget_note_if_due(edit self, id: AnimalId, clock: Time) -> Note? {
   claim if old @notes.get(id) is some(note) and clock >= note_deadline(@policy, note) {
     result == note

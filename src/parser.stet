@@ -62,6 +62,7 @@ fn Parser.read_step(edit self, words: [Str]) -> Step {
     ["return", at, animal, span] =>
       :act(@node(at), :relist(@animal(animal), read_span(span), :new_stay))
     ["adopt", at, animal] => :act(@node(at), :adopt(@animal(animal)))
+    ["drop", at, animal] => :act(@node(at), :drop(@animal(animal)))
     ["link" | "cut", a, b, ..] if a == b => fail Problem {
       text: "a link needs two different nodes",
     }
@@ -93,6 +94,7 @@ table usage(command: Str) -> Str? {
   "relist"      => "relist NODE ANIMAL [SPAN]"
   "return"      => "return NODE ANIMAL [SPAN]"
   "adopt"       => "adopt NODE ANIMAL"
+  "drop"        => "drop NODE ANIMAL"
   "link"        => "link NODE NODE [SPAN]"
   "cut"         => "cut NODE NODE"
   "clock"       => "clock NODE [+|-]SPAN"

@@ -17,6 +17,7 @@ test "every kind of line is read" {
     return a Zoë
     return b Rex 8s
     adopt b Zoë
+    drop a Rex
     cut a b
     clock a -1s
     clock b +1m
@@ -42,6 +43,7 @@ test "every kind of line is read" {
     :act(0, :relist("Zoë", 10, :new_stay)),
     :act(1, :relist("Rex", 8, :new_stay)),
     :act(1, :adopt("Zoë")),
+    :act(0, :drop("Rex")),
     :cut(0, 1),
     :clock(0, -1),
     :clock(1, 60),
@@ -111,6 +113,9 @@ fn problem_with(line: Str) -> Text {
 test "a mistake is reported with its line" {
   expect problem_with("dance") == "unknown command: dance"
   expect problem_with("adopt a") == "expected: adopt NODE ANIMAL"
+  expect problem_with("drop a") == "expected: drop NODE ANIMAL"
+  expect problem_with("drop a Rex 1d") == "expected: drop NODE ANIMAL"
+  expect problem_with("drop a Rix") == "no earlier line posts Rix"
   expect problem_with("relist a") == "expected: relist NODE ANIMAL [SPAN]"
   expect problem_with("relist a Rix") == "no earlier line posts Rix"
   expect problem_with("return a Rex 1d 1d") == "expected: return NODE ANIMAL [SPAN]"

@@ -59,6 +59,7 @@ fn describe(what: Happening, scenario: Scenario) -> Text {
       due = scenario.policy.forget_note_at(note)
       "notes {note.animal}'s adoption, to remember until {format(due)}"
     }
+    :dropped(listing) => "drops {title(listing)}"
     :refused(action, refusal) => "can't {describe_action(action)}: {refusal.reason}"
     :was_down(action) => "can't {describe_action(action)}: it's down"
     :received(message, from, receipt) => describe_receipt(message, from, receipt, scenario)
@@ -119,6 +120,7 @@ fn describe_action(action: Action) -> Text {
     :relist(animal, _, :same_stay) => "relist {animal}"
     :relist(animal, _, :new_stay) => "return {animal}"
     :adopt(animal) => "withdraw {animal}"
+    :drop(animal) => "drop {animal}"
   }
 }
 

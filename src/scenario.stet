@@ -23,5 +23,6 @@ pub type Action =
   | renew(animal: Text, lifetime: Span)
   | relist(animal: Text, lifetime: Span, Relisting)
   | adopt(animal: Text)
+  | drop(animal: Text)
 
 pub type Replayed = everything | listings | withdrawals

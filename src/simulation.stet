@@ -12,6 +12,7 @@ pub data Event { time: Time, at: NodeId, what: Happening }
 pub type Happening =
   | acted(Record)
   | noted(Note)
+  | dropped(Listing)
   | refused(Action, Refusal)
   | was_down(Action)
   | received(Record, from: NodeId?, Receipt)  // A replay is from nobody.
@@ -94,6 +95,12 @@ fn Simulation.act(edit self, at: NodeId, action: Action) {
     @set_timer(at, note.id, @cluster.policy.forget_note_at(note))
     @run_timers(at)
   }
+
+  if entry.dropped is some(listing) {
+    @log(at, :dropped(listing))
+    @hosts[at].showing.swap_remove(listing.id)
+    _ = @hosts[at].hidden.remove((listing.expires, listing.id))
+  }
 }
 
 fn Simulation.carry_out(edit self, at: NodeId, action: Action) -> Entry {
@@ -104,6 +111,7 @@ fn Simulation.carry_out(edit self, at: NodeId, action: Action) -> Entry {
       record: @cluster.relist(at, @id_of(animal), lifetime, kind),
     }
     :adopt(animal) => @cluster.adopt(at, @id_of(animal), animal)
+    :drop(animal) => Entry { record: none, dropped: @cluster.drop_listing(at, @id_of(animal)) }
   }
 }
 

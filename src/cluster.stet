@@ -5,7 +5,8 @@ import ./node {
   Entry, Node, Receipt, is_fair_adoption, is_fair_relisting, is_fair_renewal, is_known_adopted,
 }
 import ./records {
-  Listing, AnimalId, NodeId, Note, Policy, Record, Relisting, deadline, is_covered, note_deadline,
+  Listing, ListingId, AnimalId, NodeId, Note, Policy, Record, Relisting, deadline, is_covered,
+  note_deadline,
 }
 import ./times { Span, Time, max_span }
 
@@ -17,7 +18,7 @@ pub data Site {
   node: Node,
   skew: Skew = 0,
   has_kept_time: Bool = true,  // Its clock has always been within the policy's error.
-  heard_withdrawn: Set<(AnimalId, Int)> = Set(),  // listings, by their animal and number
+  heard_withdrawn: Set<ListingId> = Set(),
 
   // How many listings each animal had when its own staff last told it of an adoption, whatever it
   // answered.
@@ -792,4 +793,9 @@ pub fn Cluster.forget_note_if_due(edit self, at: NodeId, id: AnimalId) -> Note? 
 
   clock = @clock(at)
   @sites[at].node.forget_note_if_due(id, clock)
+}
+
+pub fn Cluster.forget_mark_if_due(edit self, at: NodeId, listing: ListingId) {
+  clock = @clock(at)
+  @sites[at].node.forget_mark_if_due(listing, clock)
 }

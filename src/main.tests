@@ -1328,3 +1328,34 @@ test "a drop leaves a note as it is" with scenarios {
     expect run_command("run in") == CommandResult { stdout: expected }
   })
 }
+
+test "after a drop, an earlier listing shows unless the site heard of its own withdrawal"
+    with scenarios {
+  scenario = """
+    nodes shelter partner
+    link shelter partner
+    post shelter Rex 1d
+    relist shelter Rex 2d
+    adopt shelter Rex
+    return shelter Rex 3d
+    drop partner Rex
+    show
+    replay partner Rex listings
+    """
+  events = """
+              0s  partner  drops Rex (3)
+    --- At 0s ---
+    shelter (clock 0s)
+      Rex (3)  visible  until 3d
+    partner (clock 0s)
+      nothing
+
+              0s  partner  gets Rex's listing from a replay, to show until 1d
+              0s  partner  ignores Rex (2)'s listing from a replay: it remembers the withdrawal
+              0s  partner  gets Rex (3)'s listing from a replay, to show until 3d
+    """
+  with_scenario(scenario, () => {
+    output = run_command("run in")
+    expect output.exit_code == 0 and output.stdout.contains(events)
+  })
+}

@@ -15,9 +15,11 @@ type Site {
   posts: Int = 0,
   held: Map<Text, Record> = Map(),
   notes: Map<Text, Note> = Map(),
+  marks: Map<(Text, Int), Int> = Map(),
   showing: Map<Text, Int> = Map(),
   must_not_show: Set<(Text, Int)> = Set(),
   ever_held: List<Record> = [],
+  ever_dropped: Set<Text> = Set(),
 }
 
 type Letter { from: NodeId?, to: NodeId, record: Record, arrives: Int }
@@ -119,6 +121,9 @@ fn Model.look_over(edit self, at: NodeId) {
       @log(at, :forgot_note(note))
     }
   }
+
+  clock = @clock(at)
+  @sites[at].marks.retain((_, due) => clock < due)
 }
 
 fn Model.show(edit self, at: NodeId, listing: Listing) {
@@ -161,6 +166,7 @@ fn Model.act(edit self, at: NodeId, action: Action) {
   if action is :drop(animal) {
     @sites[at].held.swap_remove(animal)
     @sites[at].showing.swap_remove(animal)
+    @sites[at].ever_dropped.add(animal)
     return @log(at, :dropped(record.listing))
   }
 
@@ -231,9 +237,24 @@ fn Model.deliver(edit self, letter: Letter) {
   if record.status is not :listed { @forbid(to, record.listing) }
   receipt = @receipt_for(to, record)
   @log(to, :received(record, from, receipt))
+  found = copy @sites[to].held.get(record.listing.animal)
+  if found is some(held) {
+    @mark_if_replaced(to, record, held.listing)
+    if receipt is :stored(kept) { @mark_if_replaced(to, held, kept.listing) }
+  }
+
   if receipt is :stored(kept) {
     @store(to, kept, skip: if kept == record { from } else { none })
   }
+
+  @look_over(to)
+}
+
+fn Model.mark_if_replaced(edit self, at: NodeId, record: Record, later: Listing) {
+  Listing { id, animal, number, .. } = record.listing
+  if id.poster == at or record.status is :listed or number >= later.number { return }
+  due = min(@deadline(record), @deadline(Record { listing: later, status: :listed }))
+  _ = @sites[at].marks.get_or_insert((animal, number), due)
 }
 
 fn Model.receipt_for(self, at: NodeId, message: Record) -> Receipt {
@@ -269,6 +290,12 @@ fn Model.receipt_for(self, at: NodeId, message: Record) -> Receipt {
     if @sites[at].notes.get(message.listing.animal) is some(note) {
       is_spared = stay is :returned(_, clock) and clock - note.made_at > 2 * @policy.clock_error
       if not is_spared { return :stored(withdrawal) }
+    }
+
+    // The real node doesn't ask whether there was a drop, so this checks that it needn't.
+    if @sites[at].ever_dropped.has(message.listing.animal)
+        and @sites[at].marks.has((message.listing.animal, message.listing.number)) {
+      return :ignored(:withdrawn)
     }
   }
 
@@ -389,6 +416,8 @@ test "the simulation agrees with a plain model, event for event" (seed: Int) {
       expect Set.of(simulation.cluster.sites[at].node.records.values())
         == Set.of(site.held.values())
       expect Set.of(simulation.cluster.sites[at].node.notes.values()) == Set.of(site.notes.values())
+      expect simulation.cluster.sites[at].node.marks
+        == Map.of_pairs(site.marks.map((key, due) => ((model.ids[key.0], key.1), due)))
     }
   }
 }

@@ -1,8 +1,8 @@
 // The rules that each node follows. A node never sees the true time, only its own clock, which the
 // caller passes in. The caller has to save the node after each change, before it sends anything.
 import ./records {
-  Listing, AnimalId, NodeId, Note, Policy, Record, Relisting, Status, Stay, deadline, is_covered,
-  note_deadline,
+  Listing, ListingId, AnimalId, NodeId, Note, Policy, Record, Relisting, Status, Stay, deadline,
+  is_covered, note_deadline,
 }
 import ./times { Span, Time }
 
@@ -19,6 +19,10 @@ pub type Node {
   pub readonly records: Map<AnimalId, Record> = Map(),
   pub readonly notes: Map<AnimalId, Note> = Map(),
   pub readonly histories: Map<AnimalId, History> = Map(),
+
+  // The listings whose withdrawals gave way to a later listing's record, and when to forget each.
+  // That record keeps them out, and these marks go on doing so if it's dropped.
+  pub readonly marks: Map<ListingId, Time> = Map(),
 }
   claim every id, record in @records { record.listing.id == id }
 
@@ -382,12 +386,16 @@ pub fn Node.receive(edit self, message: Record, clock: Time) -> Receipt {
     :ignored(_) => identical(self, old self)
   }
 
-  // The animal was listed again by a poster that hadn't heard of its adoption.
-  if @records.get(message.listing.id) is some(later)
-      and later.status is :listed
-      and later.listing.number > message.listing.number
-      and message.ends_stay_of(later.listing) {
-    return :stored(@withdraw(later.listing))
+  if message.is_withdrawal()
+      and @records.get(message.listing.id) is some(current)
+      and current.listing.number > message.listing.number {
+    later = copy current
+    @mark(message, later.listing)
+
+    // The animal was listed again by a poster that hadn't heard of its adoption.
+    if later.status is :listed and message.ends_stay_of(later.listing) {
+      return :stored(@withdraw(later.listing))
+    }
   }
 
   if @objection(message, clock) is some(reason) { return :ignored(reason) }
@@ -404,6 +412,10 @@ pub fn Node.receive(edit self, message: Record, clock: Time) -> Receipt {
   // Other nodes may be showing this listing, and a withdrawal of it will tell them.
   if not message.is_withdrawal() and @knows_adopted(message.listing) {
     return :stored(@withdraw(message.listing))
+  }
+
+  if not message.is_withdrawal() and @marks.has((message.listing.id, message.listing.number)) {
+    return :ignored(:withdrawn)
   }
 
   :stored(@store(message))
@@ -438,6 +450,11 @@ pub fn Node.forget_note_if_due(edit self, id: AnimalId, clock: Time) -> Note? {
 
   if clock < @policy.forget_note_at(try @notes.get(id)) { return none }
   @notes.swap_remove(id)
+}
+
+// Forgets a listing's mark if its time has come.
+pub fn Node.forget_mark_if_due(edit self, listing: ListingId, clock: Time) {
+  if @marks.get(listing) is some(due) and clock >= due { @marks.swap_remove(listing) }
 }
 
 // Whether a record is still worth passing along.
@@ -524,6 +541,19 @@ fn Node.store(edit self, take record: Record) -> Record {
     history.is_adopted = true
   }
 
-  @records[record.listing.id] = record
+  if @records.put(record.listing.id, record) is some(replaced)
+      and replaced.is_withdrawal()
+      and replaced.listing.number < record.listing.number {
+    @mark(replaced, record.listing)
+  }
+
   record
+}
+
+// A poster needs no marks, since it never takes its own listing back.
+fn Node.mark(edit self, withdrawal: Record, later: Listing) {
+  listing = (withdrawal.listing.id, withdrawal.listing.number)
+  if withdrawal.listing.id.poster != @id and not @marks.has(listing) {
+    @marks[listing] = @policy.forget_mark_at(withdrawal, later)
+  }
 }

@@ -19,6 +19,9 @@ pub data AnimalId { poster: NodeId, serial: Int }
 
 pub AnimalId is Ordered
 
+// A listing, by its animal and its number.
+pub type ListingId = (AnimalId, Int)
+
 // An animal's time with its poster, which an adoption ends. A clock can read the same at two
 // returns, so the number of the stay's first listing tells them apart.
 pub type Stay = first | returned(number: Int, clock: Time)
@@ -94,6 +97,12 @@ pub fn Policy.forget_note_at(self, note: Note) -> Time {
 
   first_expiry = note.made_at + @clock_spread() + @lifetime
   first_expiry + @renewals * @lifetime + @clock_spread()
+}
+
+// The same for a withdrawal's mark. A later listing outlasts all the earlier ones, so its expiry
+// limits their versions too.
+pub fn Policy.forget_mark_at(self, withdrawal: Record, later: Listing) -> Time {
+  min(@forget_at(withdrawal), later.expires + @clock_spread())
 }
 
 // Whether a stay could have begun before a note was made, if both clocks are good.

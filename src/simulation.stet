@@ -3,7 +3,7 @@ import sorted { SortedSet }
 import ./cluster { Cluster }
 import ./network { Network }
 import ./node { Entry, Receipt, Refusal }
-import ./records { Listing, AnimalId, NodeId, Note, Policy, Record }
+import ./records { Listing, ListingId, AnimalId, NodeId, Note, Policy, Record }
 import ./scenario { Action, Replayed, Step }
 import ./times { Time }
 
@@ -30,6 +30,7 @@ type Timer { due: Time, id: AnimalId }
 type Host {
   is_up: Bool = true,
   timers: Heap<Timer> = Heap(),
+  mark_timers: Heap<(Time, ListingId)> = Heap(),
   showing: Map<AnimalId, Int> = Map(),                // the number of each animal's listing
   hidden: SortedSet<(Time, AnimalId)> = SortedSet(),  // expired listings, by their expiry
 }
@@ -151,8 +152,14 @@ fn Simulation.offer(edit self, from: NodeId, to: NodeId, record: Record) {
 
 fn Simulation.deliver(edit self, to: NodeId, message: Record, from: NodeId?) {
   if not @is_up(to) { return @log(to, :missed(message, from)) }
+  mark_count = @cluster.sites[to].node.marks.size
   receipt = @cluster.deliver(to, message)
   @log(to, :received(message, from, receipt))
+
+  // A delivery makes at most one mark, which goes at the end of the map.
+  if @cluster.sites[to].node.marks.size > mark_count {
+    @set_mark_timer(to, @cluster.sites[to].node.marks.key_at(mark_count))
+  }
 
   // A withdrawal that the node has just made is news even to the sender.
   if receipt is :stored(record) {
@@ -246,8 +253,14 @@ fn Simulation.set_timer(edit self, at: NodeId, id: AnimalId, due: Time) {
   @hosts[at].timers.push(Timer { due, id }, is_due_first)
 }
 
+fn Simulation.set_mark_timer(edit self, at: NodeId, listing: ListingId) {
+  timer = (@cluster.sites[at].node.marks[listing], listing)
+  @hosts[at].mark_timers.push(timer, (a, b) => a < b)
+  if @hosts[at].mark_timers.peek() == timer { @run_timers(at) }
+}
+
 // Runs a node's timers that are due, and sets an alarm for the next. This has to follow any change
-// to its timers or its clock, and a restart.
+// to its next timer or its clock, and a restart.
 fn Simulation.run_timers(edit self, at: NodeId) {
   if not @is_up(at) { return }
   while @hosts[at].timers.peek() is some(timer) and timer.due <= @cluster.clock(at) {
@@ -255,9 +268,17 @@ fn Simulation.run_timers(edit self, at: NodeId) {
     @review(at, timer.id)
   }
 
-  if @hosts[at].timers.peek() is some(next) {
-    _ = @alarms.add((next.due - @cluster.sites[at].skew, at))
+  while @hosts[at].mark_timers.peek() is some((due, listing)) and due <= @cluster.clock(at) {
+    @hosts[at].mark_timers.pop((a, b) => a < b)
+    @cluster.forget_mark_if_due(at, listing)
   }
+
+  if @hosts[at].next_due() is some(due) { _ = @alarms.add((due - @cluster.sites[at].skew, at)) }
+}
+
+fn Host.next_due(self) -> Time? {
+  (mark_due, _) = @mark_timers.peek() else return @timers.peek()?.due
+  min(mark_due, @timers.peek()?.due else mark_due)
 }
 
 fn is_due_first(a: Timer, b: Timer) -> Bool { (a.due, a.id) < (b.due, b.id) }

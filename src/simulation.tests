@@ -159,6 +159,43 @@ test "a poster that has forgotten its listing can't relist after a withdrawal of
   expect if kind is :same_stay { outcome is :refused(_, :withdrawn) } else { outcome is :acted(_) }
 }
 
+test "a withdrawn listing stays down after a drop, whichever of it and the return came first" {
+  var simulation = chain()
+  _ = simulation.run_all([
+    :link(1, 2, each(0, 2 * day)),
+    :act(0, :adopt("Biscuit")),
+    :wait(day),
+    :cut(1, 2),
+    :act(0, :relist("Biscuit", 14 * day, :new_stay)),
+    :link(1, 2, 0),
+    :wait(2 * day),
+    :cut(1, 2),
+    :act(2, :drop("Biscuit")),
+    :crash(2),
+    :restart(2),
+  ])
+  expect simulation.run(:replay(2, "Biscuit", :listings)).map(event => event.what)
+    is [:received(_, _, :ignored(:withdrawn)), :received(_, _, :stored(_))]
+}
+
+test "once its mark is forgotten, a listing comes back only if the clock is beyond its error" {
+  var simulation = chain()
+  early = each(0, 1)
+  excess = each(0, 1)
+  events = simulation.run_all([
+    :act(0, :adopt("Biscuit")),
+    :wait(day),
+    :act(0, :relist("Biscuit", 14 * day, :new_stay)),
+    :act(2, :drop("Biscuit")),
+    :clock(2, hour),
+    :wait(13 * day + hour - early),
+    :clock(2, -hour - excess),
+    :replay(2, "Biscuit", :listings),
+  ])
+  expect simulation.cluster.sites[2].node.marks.size == early
+  expect events.any(event => event.what is :reappeared(_)) == (early == 0 and excess == 1)
+}
+
 // The numbers are tiny, so that steps often land exactly on a deadline. Clocks stay within 1s.
 fn random_step(edit rng: random.Rng) -> Step {
   at = rng.below(3)
@@ -215,6 +252,48 @@ test "with good clocks, an adoption hides every earlier listing and spares a lat
     for at in simulation.showing_biscuit() {
       shown = simulation.cluster.sites[at].node.records[biscuit]
       expect shown.listing.number > made_before_adoption[at]
+    }
+  }
+}
+
+// Like the last test, this goes by what happened, and not by what the nodes keep.
+test "with good clocks, drops bring back no withdrawn listing, and last until one arrives" (
+  seed: Int,
+) {
+  var rng = random.new(seed)
+  var simulation = Simulation(Policy { lifetime: 4, renewals: rng.below(3), clock_error: 1 }, 3)
+  var withdrawn = Set<(NodeId, Int)>(), is_dropped = [false; 3]
+  _ = simulation.run(:act(0, :post("Biscuit", 4)))
+  for _ in 0..600 {
+    var step = random_step(edit rng)
+
+    // Most adoptions move to the poster, since a partner's note would hide the listing anyway.
+    if step is :act(_, :adopt(_)) and rng.chance(0.9) { step = :act(0, :adopt("Biscuit")) }
+    if rng.chance(0.2) { step = :act(rng.below(3), :drop("Biscuit")) }
+    for event in simulation.run(step) {
+      if event.what is :dropped(_) { is_dropped[event.at] = true }
+      records: List<Record> = match event.what {
+        :received(message, _, :stored(kept)) => [message, kept]
+        :received(record, _, _) | :acted(record) => [record]
+        else => []
+      }
+
+      for record in records {
+        if record.is_withdrawal() {
+          withdrawn.add((event.at, record.listing.number))
+        } else {
+          is_dropped[event.at] = false
+        }
+      }
+
+      if event.what is :received(_, _, :stored(kept)) and not kept.is_withdrawal() {
+        expect not withdrawn.has((event.at, kept.listing.number))
+      }
+    }
+
+    for at in simulation.showing_biscuit() {
+      shown = simulation.cluster.sites[at].node.records[biscuit]
+      expect not is_dropped[at] and not withdrawn.has((at, shown.listing.number))
     }
   }
 }

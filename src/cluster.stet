@@ -2,11 +2,12 @@
 // who has heard what. Any record that a node ever made can be delivered to any node, at any time
 // and any number of times, so this covers whatever a network might do.
 import ./node {
-  Entry, Node, Receipt, is_fair_adoption, is_fair_relisting, is_fair_renewal, is_known_adopted,
+  Entry, Node, Receipt, differs_only_at, is_fair_adoption, is_fair_drop, is_fair_relisting,
+  is_fair_renewal, is_known_adopted,
 }
 import ./records {
   Listing, ListingId, AnimalId, NodeId, Note, Policy, Record, Relisting, deadline, is_covered,
-  note_deadline,
+  mark_deadline, note_deadline,
 }
 import ./times { Span, Time, max_span }
 
@@ -24,8 +25,12 @@ pub data Site {
   // answered.
   told_adopted: Map<AnimalId, Int> = Map(),
 
-  // Every version that it made, or that reached it before its clock said that it had expired.
+  // Every version that it made, or that reached it before its clock said that it had expired, since
+  // it last dropped that animal.
   seen_live: ProofOnly<SpecSet<Listing>> = proof_only(SpecSet<Listing>()),
+
+  // The animals that it has dropped, and of which no listing has reached it since.
+  dropped: ProofOnly<SpecSet<AnimalId>> = proof_only(SpecSet<AnimalId>()),
 }
 
 // A return that was accepted, with the number of the listing that it made and its true time.
@@ -64,8 +69,8 @@ pub type Cluster {
   }
 
   // A live listing that has reached a node is shown there until it expires, the node hears of its
-  // withdrawal or a later listing displaces it, if that node's clock and the poster's have been
-  // good.
+  // withdrawal, a later listing displaces it or it's dropped, if that node's clock and the poster's
+  // have been good.
   claim every site in @sites {
     every listing in site.seen_live.keys() {
       if site.has_kept_time
@@ -78,9 +83,14 @@ pub type Cluster {
     }
   }
 
-  // Whatever the clocks do, only its withdrawal or a later listing's record takes down a live
-  // listing, and nothing shortens it.
-  claim every method {
+  // Whatever its clock does, a node has no listing of a dropped animal to show until one arrives.
+  claim every site in @sites {
+    every id in site.dropped.keys() { lacks_listing(site.node, id) }
+  }
+
+  // Whatever the clocks do, only a drop, its withdrawal or a later listing's record takes down a
+  // live listing, and nothing shortens it.
+  claim every method except [drop_listing] {
     every at, site in old @sites {
       every _, held in site.node.records {
         if held.status is :listed and old @now + site.skew < held.listing.expires {
@@ -135,7 +145,8 @@ pub type Cluster {
   }
   claim every method except [adopt] { @adopted == old @adopted }
 
-  // The observer forgets nothing, and only `set_skew` can make it distrust a clock.
+  // The observer forgets only what a drop or a delivery says, and only `set_skew` can make it
+  // distrust a clock.
   claim every method {
     every record in old @issued { @issued.has(record) }
   }
@@ -157,9 +168,14 @@ pub type Cluster {
   claim every method except [set_skew] {
     every at, site in old @sites { @sites[at].has_kept_time == site.has_kept_time }
   }
-  claim every method {
+  claim every method except [drop_listing] {
     every at, site in old @sites {
       every listing in site.seen_live.keys() { @sites[at].seen_live.has(listing) }
+    }
+  }
+  claim every method except [deliver] {
+    every at, site in old @sites {
+      every id in site.dropped.keys() { @sites[at].dropped.has(id) }
     }
   }
 
@@ -225,16 +241,20 @@ pub type Cluster {
     }
   }
 
-  // A good clock lets go of either only when that limit has passed on all good clocks.
+  // A mark comes from a withdrawal that the node heard of, and lasts as long as one of those two.
+  claim every site in @sites {
+    every listing, due in site.node.marks {
+      site.heard_withdrawn.has(listing) and is_settled_by(@policy, @issued, listing, due)
+    }
+  }
+
+  // A good clock lets go of a withdrawal and its mark only when that limit has passed on all good
+  // clocks.
   claim every site in @sites {
     every heard in site.heard_withdrawn {
       if site.has_kept_time {
-        (site.node.records.get(heard.0) is some(held) and rules_out(held, heard.1))
-          or any record in @issued {
-            record.listing.id == heard.0
-              and rules_out(record, heard.1)
-              and deadline(@policy, record) <= @now + @policy.clock_error
-          }
+        keeps_out(site.node, heard)
+          or is_settled_by(@policy, @issued, heard, @now + @policy.clock_error)
       }
     }
   }
@@ -381,6 +401,34 @@ proof fn known_adoption_is_near(cluster: Cluster, at: NodeId, message: Record) {
   }
 }
 
+// A mark lasts as long as its withdrawal would, or as the later listing's own record would.
+proof fn mark_is_settled(cluster: Cluster, withdrawal: Record, later: Record) {
+  require cluster.issued.has(withdrawal), cluster.issued.has(later)
+
+  spec listing = withdrawal.listing
+  spec due = mark_deadline(cluster.policy, withdrawal, later.listing)
+  claim if withdrawal.status is not :listed
+      and listing.id == later.listing.id
+      and listing.number < later.listing.number {
+    is_settled_by(cluster.policy, cluster.issued, (listing.id, listing.number), due)
+  }
+
+  prove cluster.issued.has(Record { listing: later.listing, status: :listed })
+}
+
+// More records never unsettle a listing.
+proof fn stays_settled(policy: Policy, before: Set<Record>, after: Set<Record>) {
+  require every record in before { after.has(record) }
+
+  claim every listing: ListingId {
+    every clock: Int {
+      if is_settled_by(policy, before, listing, clock) {
+        is_settled_by(policy, after, listing, clock)
+      }
+    }
+  }
+}
+
 spec fn is_same_listing(a: Listing, b: Listing) -> Bool { a.id == b.id and a.number == b.number }
 
 spec fn all_kept_time(sites: [Site]) -> Bool {
@@ -417,6 +465,11 @@ spec fn holds_or_later(node: Node, listing: Listing) -> Bool {
         and held.listing.expires >= listing.expires))
 }
 
+// Whether a node holds no listing of an animal, and can't make one.
+spec fn lacks_listing(node: Node, id: AnimalId) -> Bool {
+  id.poster != node.id and not (node.records.get(id) is some(held) and held.status is :listed)
+}
+
 // Whether a site's clock has always been good, and so has that of a listing's poster.
 spec fn has_good_clocks(sites: [Site], site: Site, id: AnimalId) -> Bool {
   site.has_kept_time and id.poster < sites.size and sites[id.poster].has_kept_time
@@ -443,6 +496,23 @@ spec fn began_near_adoption(
 spec fn rules_out(record: Record, number: Int) -> Bool {
   record.listing.number > number
     or (record.listing.number == number and record.status is not :listed)
+}
+
+// Whether a node turns a listing away, by something that it can't drop.
+spec fn keeps_out(node: Node, listing: ListingId) -> Bool {
+  node.marks.has(listing)
+    or (node.records.get(listing.0) is some(held)
+      and rules_out(held, listing.1)
+      and (held.listing.number == listing.1 or listing.0.poster == node.id))
+}
+
+// Whether some record that rules a listing out is due to be forgotten by this reading of a clock.
+spec fn is_settled_by(policy: Policy, issued: Set<Record>, listing: ListingId, clock: Int) -> Bool {
+  any record in issued {
+    record.listing.id == listing.0
+      and rules_out(record, listing.1)
+      and deadline(policy, record) <= clock
+  }
 }
 
 // The latest that any version of a record's listing can expire, including those not yet made.
@@ -620,7 +690,12 @@ pub fn Cluster.adopt(edit self, at: NodeId, id: AnimalId, animal: Str) -> Entry 
   claim @adopted == if succeeds { (old @adopted).with_entry(id, @now) } else { old @adopted }
 
   clock = @clock(at)
-  @sites[at].told_adopted[id] = @sites[id.poster].node.histories[id].latest.number
+  made = @sites[id.poster].node.histories[id].latest.number
+
+  // The poster's history counts all the animal's listings.
+  prove every record in @issued { record.listing.id != id or record.listing.number <= made }
+
+  @sites[at].told_adopted[id] = made
   entry = @sites[at].node.adopt(id, animal, clock)
   if entry.record is some(withdrawal) {
     @issued.add(withdrawal)
@@ -636,12 +711,41 @@ pub fn Cluster.adopt(edit self, at: NodeId, id: AnimalId, animal: Str) -> Entry 
     held.status is :listed or has_heard(@sites[at], held.listing)
   }
 
+  // What was kept out or settled still is, and the new withdrawal keeps its own listing out.
+  prove every heard in @sites[at].heard_withdrawn {
+    keeps_out(@sites[at].node, heard)
+      or ((old @sites[at].heard_withdrawn).has(heard) and not keeps_out(old @sites[at].node, heard))
+  }
+
+  proof stays_settled(@policy, old @issued, @issued)
+
   @adopted = proof_only(@adopted.with_entry(id, @now))
   entry
 }
 
 pub fn Cluster.drop_listing(edit self, at: NodeId, id: AnimalId) -> Listing {
-  @sites[at].node.drop_listing(id)
+  claim succeeds == is_fair_drop(old @sites[at].node, id)
+  claim if fails { identical(@sites[at], old @sites[at]) }
+  claim if succeeds {
+    @sites[at].dropped.has(id) and not @sites[at].node.records.has(id)
+  }
+
+  // It changes nothing at any other site, or about any other animal.
+  claim every other, site in old @sites { other == at or identical(@sites[other], site) }
+  claim differs_only_at(old @sites[at].node, @sites[at].node, id)
+  claim every listing in old @sites[at].seen_live.keys() {
+    listing.id == id or @sites[at].seen_live.has(listing)
+  }
+
+  // It makes no withdrawal, note or mark.
+  claim identical(@issued, old @issued)
+    and identical(@sites[at].node.notes, old @sites[at].node.notes)
+    and identical(@sites[at].node.marks, old @sites[at].node.marks)
+
+  listing = @sites[at].node.drop_listing(id)
+  @sites[at].seen_live = proof_only(@sites[at].seen_live.filter(seen => seen.id != id))
+  @sites[at].dropped = proof_only(@sites[at].dropped.with_key(id))
+  listing
 }
 
 pub fn Cluster.deliver(edit self, at: NodeId, message: Record) -> Receipt {
@@ -652,16 +756,26 @@ pub fn Cluster.deliver(edit self, at: NodeId, message: Record) -> Receipt {
     @sites[at].seen_live.has(message.listing)
   }
 
+  // Only a listing of that animal, at that site, ends a drop.
+  claim every other, site in old @sites {
+    every id in site.dropped.keys() {
+      @sites[other].dropped.has(id)
+        or (other == at and id == message.listing.id and message.status is :listed)
+    }
+  }
+
   clock = @clock(at)
 
   // A withdrawn listing that nothing here rules out any more has expired on a good clock.
   prove if @sites[at].has_kept_time and has_heard(@sites[at], message.listing) {
-    (@sites[at].node.records.get(message.listing.id) is some(held)
-        and rules_out(held, message.listing.number))
+    keeps_out(@sites[at].node, (message.listing.id, message.listing.number))
       or message.listing.expires <= @now + @sites[at].skew
   }
 
   proof known_adoption_is_near(self, at, message)
+  spec met = @sites[at].node.records.get(message.listing.id) else message
+  proof mark_is_settled(self, message, met)
+  proof mark_is_settled(self, met, message)
   spec before = @sites[at].node
   spec sites_before = @sites
   spec issued_before = @issued
@@ -688,14 +802,37 @@ pub fn Cluster.deliver(edit self, at: NodeId, message: Record) -> Receipt {
     began_near_adoption(@policy, @adopted, record.listing)
   }
 
+  // What was kept out still is, and so is a withdrawal's listing, unless it came too late to
+  // matter.
+  prove every listing: ListingId {
+    if keeps_out(before, listing) { keeps_out(@sites[at].node, listing) }
+  }
+
+  prove if message.status is not :listed {
+    keeps_out(@sites[at].node, (message.listing.id, message.listing.number))
+      or deadline(@policy, message) <= clock
+  }
+
+  // Whatever the node is about to hear of goes back to an adoption.
+  prove if message.status is not :listed
+      or (receipt is :stored(record) and record.status is not :listed) {
+    @adopted.has(message.listing.id)
+  }
+
   @sites[at].hear(message)
   if receipt is :stored(record) {
     @issued.add(record)
     @sites[at].hear(record)
   }
 
+  prove every heard in @sites[at].heard_withdrawn { @adopted.has(heard.0) }
+
   if message.is_visible(clock) {
     @sites[at].seen_live = proof_only(@sites[at].seen_live.with_key(message.listing))
+  }
+
+  if not message.is_withdrawal() {
+    @sites[at].dropped = proof_only(@sites[at].dropped.without(message.listing.id))
   }
 
   // A listing that's still unwithdrawn here is one whose withdrawal this message didn't bring.
@@ -705,8 +842,7 @@ pub fn Cluster.deliver(edit self, at: NodeId, message: Record) -> Receipt {
         and (before.records.get(id) == held
           or (held == message
             and clock < message.listing.expires
-            and not (before.records.get(id) is some(earlier)
-              and rules_out(earlier, message.listing.number))))
+            and not keeps_out(before, (id, message.listing.number))))
     }
   }
 
@@ -767,6 +903,71 @@ pub fn Cluster.deliver(edit self, at: NodeId, message: Record) -> Receipt {
     cases other == at
   }
 
+  // Only the poster makes a confirmed withdrawal, and it gains no listing of its own.
+  prove if receipt is :stored(record) and record != message {
+    record.status == (if record.listing.id.poster == at { :confirmed } else { :reported })
+  }
+
+  prove every id, held in @sites[at].node.records {
+    if id.poster == at and held.status is :listed { before.records.get(id) == held }
+  }
+
+  // Only a listing can put a dropped animal back, and that ends the drop.
+  prove every id in @sites[at].dropped.keys() {
+    sites_before[at].dropped.has(id) and (id != message.listing.id or message.status is not :listed)
+  }
+
+  prove if message.status is not :listed and receipt is :stored(record) {
+    record.status is not :listed
+  }
+
+  prove every id in @sites[at].dropped.keys() {
+    lacks_listing(before, id) and lacks_listing(@sites[at].node, id)
+  }
+
+  prove every other, site in @sites {
+    every id in site.dropped.keys() { lacks_listing(site.node, id) }
+  } by {
+    cases other == at
+  }
+
+  // A new mark is for the message or the record that it met, so the lemma above settles it.
+  prove every listing, due in @sites[at].node.marks {
+    @sites[at].heard_withdrawn.has(listing) and is_settled_by(@policy, issued_before, listing, due)
+  } by {
+    cases before.marks.has(listing)
+  }
+
+  prove every heard in @sites[at].heard_withdrawn {
+    if @sites[at].has_kept_time {
+      keeps_out(@sites[at].node, heard)
+        or is_settled_by(@policy, issued_before, heard, @now + @policy.clock_error)
+    }
+  } by {
+    cases sites_before[at].heard_withdrawn.has(heard)
+  }
+
+  prove every other, site in @sites {
+    every heard in site.heard_withdrawn {
+      if site.has_kept_time {
+        keeps_out(site.node, heard)
+          or is_settled_by(@policy, issued_before, heard, @now + @policy.clock_error)
+      }
+    }
+  } by {
+    cases other == at
+  }
+
+  prove every other, site in @sites {
+    every listing, due in site.node.marks {
+      site.heard_withdrawn.has(listing) and is_settled_by(@policy, issued_before, listing, due)
+    }
+  } by {
+    cases other == at
+  }
+
+  proof stays_settled(@policy, issued_before, @issued)
+
   // A delivery mends no clock.
   prove if all_kept_time(@sites) { all_kept_time(sites_before) } by {
     prove every other, site in sites_before { @sites[other].has_kept_time and site.has_kept_time }
@@ -796,6 +997,9 @@ pub fn Cluster.forget_note_if_due(edit self, at: NodeId, id: AnimalId) -> Note? 
 }
 
 pub fn Cluster.forget_mark_if_due(edit self, at: NodeId, listing: ListingId) {
+  claim @sites[at].node.marks.has(listing)
+    == (old @sites[at].node.marks.get(listing) is some(due) and @now + @sites[at].skew < due)
+
   clock = @clock(at)
   @sites[at].node.forget_mark_if_due(listing, clock)
 }

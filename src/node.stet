@@ -2,7 +2,7 @@
 // caller passes in. The caller has to save the node after each change, before it sends anything.
 import ./records {
   Listing, ListingId, AnimalId, NodeId, Note, Policy, Record, Relisting, Status, Stay, deadline,
-  is_covered, note_deadline,
+  is_covered, mark_deadline, note_deadline,
 }
 import ./times { Span, Time }
 
@@ -64,6 +64,17 @@ pub type Node {
     }
   }
 
+  // A poster has no marks, and no listing is left unwithdrawn beside its mark.
+  claim every listing, _ in @marks { listing.0.poster != @id }
+  claim every id, held in @records {
+    held.status is not :listed or not @marks.has((id, held.listing.number))
+  }
+
+  // Only a message makes a mark, and only its deadline ends it.
+  claim every method except [receive, mark, store, withdraw, forget_mark_if_due] {
+    identical(@marks, old @marks)
+  }
+
 // Why a node won't do what its operator asked.
 pub table Refusal  | reason: Str {
   bad_lifetime     | "a lifetime must be above zero, and at most the longest lifetime"
@@ -76,7 +87,7 @@ pub table Refusal  | reason: Str {
   no_extension     | "the listing already lasts that long"
 }
 
-// Why a message changes nothing.
+// Why a message changes no record.
 pub table Ignored | reason: Str {
   old_news        | "it knows that already"
   relisted        | "it knows of a later listing"
@@ -125,6 +136,11 @@ pub spec fn is_fair_adoption(node: Node, id: AnimalId) -> Bool {
   id.poster != node.id or (node.records.get(id) is some(held) and held.status is :listed)
 }
 
+// Whether a node has to accept a drop: it holds another's listing, and not its withdrawal.
+pub spec fn is_fair_drop(node: Node, id: AnimalId) -> Bool {
+  id.poster != node.id and node.records.get(id) is some(held) and held.status is :listed
+}
+
 // Whether a node holds a withdrawal of a listing's stay, or a note that covers that stay.
 pub spec fn is_known_adopted(node: Node, listing: Listing) -> Bool {
   holds_withdrawal(node.records, listing.id, listing.stay)
@@ -135,8 +151,15 @@ spec fn holds_withdrawal(records: Map<AnimalId, Record>, id: AnimalId, stay: Sta
   records.get(id) is some(held) and held.status is not :listed and held.listing.stay == stay
 }
 
+// Whether a record is this listing's withdrawal, and the other is about a later listing.
+spec fn gives_way(record: Record, other: Record, listing: ListingId) -> Bool {
+  record.status is not :listed
+    and listing == (record.listing.id, record.listing.number)
+    and record.listing.number < other.listing.number
+}
+
 // Whether a step has left every other animal's record, note and history as they were.
-spec fn differs_only_at(before: Node, after: Node, id: AnimalId) -> Bool {
+pub spec fn differs_only_at(before: Node, after: Node, id: AnimalId) -> Bool {
   every other: AnimalId {
     other == id
       or (after.records.get(other) == before.records.get(other)
@@ -299,6 +322,17 @@ pub fn Node.adopt(edit self, id: AnimalId, animal: Str, clock: Time) -> Entry {
 
 // Discards this node's copy of another's listing, whether it's showing or has expired.
 pub fn Node.drop_listing(edit self, id: AnimalId) -> Listing {
+  claim succeeds == is_fair_drop(old self, id)
+  claim if fails { identical(self, old self) }
+
+  // That one record goes, and nothing else changes.
+  claim if succeeds {
+    (old @records).get(id)?.listing == result and not @records.has(id)
+  }
+
+  claim differs_only_at(old self, self, id)
+  claim identical(@notes, old @notes) and identical(@histories, old @histories)
+
   if id.poster == @id and @records.has(id) { fail Refusal.own_listing }
   listing = @open_listing(id)
   @records.swap_remove(id)
@@ -324,9 +358,16 @@ pub fn Node.receive(edit self, message: Record, clock: Time) -> Receipt {
   spec would_show = is_live and (is_later or is_renewal) and not is_own
   spec is_same_stay = held is some(record) and record.listing.stay == message.listing.stay
   spec is_adopted = is_known_adopted(old self, message.listing)
+  spec is_marked = (old @marks).has((id, message.listing.number))
 
-  // Another node's live listing is shown, unless it's known to be adopted or out of date.
-  claim if would_show and not is_adopted { @shows(id, clock) and result == :stored(message) }
+  // Another node's live listing is shown, unless it's known to be adopted, marked or out of date.
+  claim if would_show and not is_adopted {
+    if is_marked {
+      result is :ignored(:withdrawn)
+    } else {
+      @shows(id, clock) and result == :stored(message)
+    }
+  }
 
   // If it's known to be adopted it's withdrawn instead, and any other listing is ignored.
   claim if would_show and is_adopted {
@@ -380,9 +421,27 @@ pub fn Node.receive(edit self, message: Record, clock: Time) -> Receipt {
     record.listing == message.listing or (held is some(own) and record.listing == own.listing)
   }
 
+  // A withdrawal that gives way to a later listing's record is marked, whichever of them came
+  // first. Nothing else is, and a mark never changes.
+  claim every listing: ListingId {
+    if is_own or (old @marks).has(listing) {
+      @marks.get(listing) == (old @marks).get(listing)
+    } else if held is some(record) and gives_way(message, record, listing) {
+      @marks.get(listing) is some(due) and due == mark_deadline(policy, message, record.listing)
+    } else if held is some(record)
+        and gives_way(record, message, listing)
+        and result is :stored(_) {
+      @marks.get(listing) is some(due) and due == mark_deadline(policy, record, message.listing)
+    } else {
+      not @marks.has(listing)
+    }
+  }
+
   // The receipt is true, and other listings are left alone.
   claim match result {
     :stored(record) => @records.get(id) == record and differs_only_at(old self, self, id)
+    :ignored(_) if is_earlier and message.status is not :listed =>
+      identical(self, Node { ..old self, marks: @marks })
     :ignored(_) => identical(self, old self)
   }
 
@@ -454,6 +513,15 @@ pub fn Node.forget_note_if_due(edit self, id: AnimalId, clock: Time) -> Note? {
 
 // Forgets a listing's mark if its time has come.
 pub fn Node.forget_mark_if_due(edit self, listing: ListingId, clock: Time) {
+  claim identical(self, Node { ..old self, marks: @marks })
+  claim every other: ListingId {
+    if other == listing and (old @marks).get(other) is some(due) and clock >= due {
+      not @marks.has(other)
+    } else {
+      @marks.get(other) == (old @marks).get(other)
+    }
+  }
+
   if @marks.get(listing) is some(due) and clock >= due { @marks.swap_remove(listing) }
 }
 
@@ -532,6 +600,8 @@ fn Node.withdraw(edit self, take listing: Listing) -> Record {
 
 fn Node.store(edit self, take record: Record) -> Record {
   proved require record.is_withdrawal() or record.listing.id.poster != @id
+  proved require record.is_withdrawal()
+    or not @marks.has((record.listing.id, record.listing.number))
   proved require if not record.is_withdrawal() and @notes.get(record.listing.id) is some(note) {
     not is_covered(@policy, note, record.listing.stay)
   }
@@ -552,6 +622,9 @@ fn Node.store(edit self, take record: Record) -> Record {
 
 // A poster needs no marks, since it never takes its own listing back.
 fn Node.mark(edit self, withdrawal: Record, later: Listing) {
+  proved require @records.get(withdrawal.listing.id) is some(held)
+    and held.listing.number > withdrawal.listing.number
+
   listing = (withdrawal.listing.id, withdrawal.listing.number)
   if withdrawal.listing.id.poster != @id and not @marks.has(listing) {
     @marks[listing] = @policy.forget_mark_at(withdrawal, later)

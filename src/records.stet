@@ -102,6 +102,8 @@ pub fn Policy.forget_note_at(self, note: Note) -> Time {
 // The same for a withdrawal's mark. A later listing outlasts all the earlier ones, so its expiry
 // limits their versions too.
 pub fn Policy.forget_mark_at(self, withdrawal: Record, later: Listing) -> Time {
+  claim result == mark_deadline(self, withdrawal, later)
+
   min(@forget_at(withdrawal), later.expires + @clock_spread())
 }
 
@@ -120,7 +122,7 @@ pub spec fn is_covered(policy: Policy, note: Note, stay: Stay) -> Bool {
   not (stay is :returned(_, clock) and clock > note.made_at + 2 * policy.clock_error)
 }
 
-// These two are the table in README.md, written apart from the code that they check.
+// These three are the table in README.md, written apart from the code that they check.
 pub spec fn deadline(policy: Policy, record: Record) -> Int {
   renewals_left = if record.status is :reported {
     policy.renewals - record.listing.renewals
@@ -133,4 +135,8 @@ pub spec fn deadline(policy: Policy, record: Record) -> Int {
 
 pub spec fn note_deadline(policy: Policy, note: Note) -> Int {
   note.made_at + (policy.renewals + 1) * policy.lifetime + 4 * policy.clock_error
+}
+
+pub spec fn mark_deadline(policy: Policy, withdrawal: Record, later: Listing) -> Int {
+  min(deadline(policy, withdrawal), later.expires + 2 * policy.clock_error)
 }

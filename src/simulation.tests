@@ -159,6 +159,15 @@ test "a poster that has forgotten its listing can't relist after a withdrawal of
   expect if kind is :same_stay { outcome is :refused(_, :withdrawn) } else { outcome is :acted(_) }
 }
 
+test "an adoption that the poster refuses doesn't stop a relisting" {
+  var simulation = chain()
+  _ = simulation.run(:wait(20 * day))
+  expect simulation.run(:act(0, :adopt("Biscuit"))).map(event => event.what)
+    is [:refused(_, :unknown)]
+  _ = simulation.run(:act(0, :relist("Biscuit", day, :same_stay)))
+  expect simulation.showing_biscuit() == [0, 1, 2]
+}
+
 test "a withdrawn listing stays down after a drop, whichever of it and the return came first" {
   var simulation = chain()
   _ = simulation.run_all([

@@ -13,6 +13,7 @@ events_amid() {
       print "wait 1d\nlink poster mirror 1s"
       for (i = 0; i < 50000; i++) {
         print "post poster pet" i, "5s\nrenew poster pet" i, "10s\nwait 1s"
+        print "replay lone pet" i "\ndrop lone pet" i
         print "replay lone pet" i "\nadopt mirror pet" i "\npost lone pet" i "b 2s\nwait 2s"
         print "adopt away pet" i "\nreplay away pet" i " listings\nadopt left pet" i
         print "clock lone +2s\nclock lone -2s\ncrash lone\nrestart lone"
@@ -28,6 +29,7 @@ events_amid() {
 events_amid 2s < /dev/null > alone
 test "$(grep -c " forgets pet" alone)" = 200000
 test "$(grep -c " notes pet" alone)" = 150000
+test "$(grep -c " lone drops pet" alone)" = 50000
 test "$(grep -c " away withdraws pet" alone)" = 50000
 
 # 200,000 other nodes, each waiting for a listing of its own to expire.

@@ -70,3 +70,13 @@ awk 'BEGIN {
   print "wait 1h\nreplay n5 Rex"
 }' | timeout 20 "$PROGRAM" run - --quiet > out
 test "$(grep -c '^  Rex (100001)  visible ' out)" = 10
+
+# One animal that's adopted and returned 100,000 times before any listing expires. The partner drops
+# the last, turns all the others away in a replay, and in the end forgets all their marks.
+awk 'BEGIN {
+  print "nodes shelter partner\nlink shelter partner\npost shelter Rex"
+  for (i = 0; i < 100000; i++) print "wait 1s\nadopt shelter Rex\nreturn shelter Rex"
+  print "drop partner Rex\nreplay partner Rex listings\nwait 15d"
+}' | timeout 20 "$PROGRAM" run - > out
+test "$(grep -c ' from a replay: it remembers the withdrawal$' out)" = 100000
+test "$(grep -c " gets Rex (100001)'s listing from a replay" out)" = 1

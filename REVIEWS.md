@@ -39,3 +39,63 @@ mended, along with `#` inside a word and bare CR line endings, and the rest stay
   even inside a word. A file with bare CR line endings is one line, so if it starts with a comment,
   it runs as an empty scenario and exits with 0. A node is listed by a `show` that comes before its
   `nodes` line. A node's name in wide characters, such as 東京, shifts the events' columns.
+
+## 2027-01-08: review after notes, relistings and drops
+
+Tried, on the built program: the 24 given cases, the largest settings, names that look like commands
+or listing numbers, a file cut short or reached through a link, and a report as input. Drops, marks,
+notes and returns in bulk, up to two million lines, each took under 3 s. A throwaway model agreed
+with every event, `show` and exit code of 30,000 random scenarios that use every command, a third
+with broken clocks. With good clocks nothing reappeared, and the sites agreed once the network
+healed. No wrong answer was found. The one bug is about time.
+
+### Bug
+1. **One animal on 31 sites takes minutes, with good clocks.** Thirty cut-off partners each record
+   Rex's adoption, each holding a different renewal, and their clocks are a minute apart. They're
+   all linked to each other just as those withdrawals fall due:
+
+       awk -v n=30 'BEGIN {
+         print "renewals " n "\nnodes s\npost s Rex"
+         for (i = 0; i < n; i++) {
+           print "nodes p" i "\nclock p" i, "-" i "m\nlink s p" i "\ncut s p" i
+           print "adopt p" i, "Rex\nwait 13d23h59m\nrenew s Rex"
+         }
+         print "wait 14d1h" 59 + n "m"
+         for (i = 0; i < n; i++) for (j = 0; j < i; j++)
+           print "link p" i, "p" j, (i * j + i + j) % 4 "s"
+         for (i = 0; i < 100; i++) print "wait 1s"
+       }' | tmp/main run - --quiet
+
+   These 749 lines took 65 s. With n=26 they took 5 s, with n=32 124 s, and n=34 was stopped after
+   three minutes. Ending with one `wait 1d` instead, n=30 was stopped at 25 s and 4.5 GB. The report
+   has sites getting and forgetting the same withdrawals over and over: 456,226 `gets` for n=26.
+
+   It should take well under a second, as it does when they're linked an hour earlier (`14d0h`).
+   README.md says that the cost grows with links times listings, and here are 435 links and one
+   listing. The input is allowed, but it was built to hit this. Seven like it with random clocks and
+   delays ran at once, and so did those with the default 3 renewals.
+
+### For the owner to decide
+Each of these was tried, and follows the tickets. The scenarios begin with `nodes s p`, `link s p`
+and `post s Rex`.
+
+- **An adoption after a drop tells nobody, even with the link up.** That's the natural order when a
+  hold goes through. After `drop p Rex` and `adopt p Rex`, p has only a note, so s shows Rex for all
+  14 days, unless a renewal or catching up happens to bring p the listing. Without the drop, s takes
+  him down at once.
+- **An adoption can be lost for good.** Cut the link, `adopt p Rex`, `relist s Rex` on day 50 and
+  link again on day 57. Both sites show Rex, and the report says that nothing reappeared.
+- **A poster can't record an adoption once it has forgotten its listing.** On day 15 `adopt s Rex`
+  is refused, and `relist s Rex` then shows him everywhere. The last ticket settled this as it is.
+- **A return soon after an adoption can be undone weeks later.** If a cut-off p adopts Rex, and s
+  returns him an hour later, p withdraws his current listing everywhere when they link on day 50.
+- **After a drop, a listing from a stay that ended can show.** s relists Rex, adopts Rex (2) and
+  returns him, and p hears all that and drops Rex (3). A slow copy of the first listing then shows
+  at p, although p received that stay's withdrawal.
+- **A drop may not last, even while the poster is unreachable.** A neighbor's restart sends p its
+  copy back at once. And if p's copy has lapsed, the drop is refused, and Rex shows when it relinks.
+- **Listing an animal with a clock far ahead locks it out for as long.** After `clock s +365d`,
+  `relist s Rex` and `clock s 0s`, partners refuse that listing as too long, and s refuses every
+  `relist` and `return` for a year. Only a post under another name gets him back on their sites.
+- **A quick return can't be for a short span.** If s adopts Rex at once, `return s Rex 7d` on day 2
+  is refused with "the listing already lasts that long", although no site shows him.

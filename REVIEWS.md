@@ -99,3 +99,54 @@ and `post s Rex`.
   `relist` and `return` for a year. Only a post under another name gets him back on their sites.
 - **A quick return can't be for a short span.** If s adopts Rex at once, `return s Rex 7d` on day 2
   is refused with "the listing already lasts that long", although no site shows him.
+
+## 2027-01-08: another review of the same code
+
+**No new bug was found.** The last review's model could have shared a misreading with the code, so
+this one used none. Tried, on the built program:
+
+- **The program against itself,** on 9,000 random scenarios that use every command, with many ties,
+  and a third with broken clocks. Nothing else changed when waits were cut into seconds, a `show`
+  followed each step, the other animals were left out, or all spans were multiplied by 999,983.
+  Every `show` agreed with the events before it, and no running site held anything overdue.
+  `--quiet` left out only what it should.
+- **Neighbors agreeing, with no final healing,** on 100,000 scenarios with good clocks. Once all
+  messages had arrived, a listing with over an hour left that showed at one site showed at each
+  running site linked to it. The only exceptions were in scenarios with a `drop`.
+- **`generate` and the command line:** the limits of each option, and 100,000 days on 2 to 1,000
+  nodes, which each ran in under 5 s. A `show` on each of those days, on 4 nodes, took 6 s.
+- **Signals and pipes:** a signal while reading or running, a closed input, and pipes that stall for
+  70 s in either direction. None gave a false all-clear, and the stalls lost nothing.
+- **Text and shapes:** malformed spans, emoji, Persian and invisible names, Latin-1, and a chain and
+  a star of 200,000 sites, which each took under a second.
+
+The last review's bug is still open. Its command with n=26 took 4 s. It printed 331,060 `gets` each
+time, and not the 456,226 given above. I didn't find out why those differ.
+
+### For the owner to decide
+Each of these was tried, and follows the tickets. The scenarios begin with `nodes s h p`,
+`link s h`, `link h p` and `post s Rex`.
+
+- **A relay's bad clock keeps an adopted animal up at good sites.** After `clock h +20d`,
+  `adopt s Rex` and `clock h 0s`, h has ignored the withdrawal as too old, and nobody sends it
+  again. With every link up, p still shows Rex 12 days later. The exit code is 0.
+- **A poster's clock that's three hours fast for a moment loses a renewal.** On day 13, take
+  `clock s +3h`, `renew s Rex` and `clock s 0s`. h refuses the renewal as too long, though it would
+  take it an hour later. So Rex goes from h and p on day 14, while s shows him until day 27.
+- **A withdrawal has no such limit.** After `clock s +3650d`, `post s Tofu`, `adopt s Tofu` and
+  `clock s 0s`, h and p keep the withdrawal for ten years, although their own clocks are good.
+- **A drop can lose another site's adoption.** Take `cut h p` and `adopt p Rex`, and on day 50
+  `relist s Rex` and `link h p 7d`. The late withdrawal takes Rex down at h and s on day 57. But if
+  h has dropped its copy, it ignores the withdrawal, and s never hears.
+- **Late paperwork undoes a return.** s adopts Rex at once, and returns him on day 3. If p's staff
+  record that first adoption on day 4, the new stay is withdrawn everywhere.
+- **The all-clear doesn't mention messages that are still on their way.** With just `nodes s p`,
+  `link s p 1d`, `post s Rex`, `adopt p Rex`, `clock p +100d` and `clock p 0s`, the exit code is 0.
+  Add `wait 1d`, and it's 1. A `replay` of an animal that was never sent is silent too.
+- **A flaky link costs more than README.md's "links times listings".** Each `link` sends everything
+  again. One link with 20,000 listings, which comes back every ten minutes for 13 days, took 19 s.
+- **Pasted text can change a scenario without warning.** With a no-break space before the span,
+  `post s Tofu 3d` posts an animal called "Tofu 3d" for 14 days. `Zoë` with a combining accent is a
+  different animal from `Zoë` without one, and both can be posted.
+- **README.md's `--seed 7 --broken-clocks` example shows no reappearance.** About half of all seeds
+  do (147 of the first 300), such as 3 and 5.

@@ -1359,3 +1359,164 @@ test "after a drop, an earlier listing shows unless the site heard of its own wi
     expect output.exit_code == 0 and output.stdout.contains(events)
   })
 }
+
+test "an adoption after a drop takes that animal down everywhere, and no other" with scenarios {
+  scenario = """
+    nodes s h p
+    link s h
+    link h p
+    post s Rex
+    post s Tofu
+    wait 1d
+    drop p Rex
+    drop p Tofu
+    wait 1d
+    adopt p Rex
+    """
+  expected = """
+    Listings last up to 14d, with up to 3 renewals. Clocks may be off by 1h.
+
+              0s  s  posts Rex, to show until 14d
+              0s  h  gets Rex's listing from s, to show until 14d
+              0s  p  gets Rex's listing from h, to show until 14d
+              0s  s  posts Tofu, to show until 14d
+              0s  h  gets Tofu's listing from s, to show until 14d
+              0s  p  gets Tofu's listing from h, to show until 14d
+              1d  p  drops Rex
+              1d  p  drops Tofu
+              2d  p  notes Rex's adoption, to remember until 58d4h
+              2d  p  withdraws Rex's listing from h, to remember until 56d2h
+              2d  h  gets Rex's unconfirmed withdrawal from p, to remember until 56d2h
+              2d  s  confirms Rex's unconfirmed withdrawal from h, to remember until 14d2h
+              2d  h  gets Rex's withdrawal from s, to remember until 14d2h
+              2d  p  gets Rex's withdrawal from h, to remember until 14d2h
+    --- At 2d ---
+    s (clock 2d)
+      Rex   withdrawn  forget at 14d2h = expiry 14d + 2 x clock error 1h
+      Tofu  visible    until 14d
+    h (clock 2d)
+      Rex   withdrawn  forget at 14d2h = expiry 14d + 2 x clock error 1h
+      Tofu  visible    until 14d
+    p (clock 2d)
+      Rex  noted      forget at 58d4h = clock 2d + lifetime 14d + 3 renewals x 14d + 4 x clock error 1h
+      Rex  withdrawn  forget at 14d2h = expiry 14d + 2 x clock error 1h
+
+    No withdrawn listing reappeared.
+
+    """
+  with_scenario(scenario, () => {
+    expect run_command("run in") == CommandResult { stdout: expected }
+  })
+}
+
+test "a peer's record takes the link's delay to reach the site that noted the adoption"
+    with scenarios {
+  scenario = """
+    nodes s p
+    link s p 2h
+    post s Rex
+    wait 1d
+    drop p Rex
+    adopt p Rex
+    wait 3h
+    show
+    wait 3h
+    """
+  expected = """
+    Listings last up to 14d, with up to 3 renewals. Clocks may be off by 1h.
+
+              0s  s  posts Rex, to show until 14d
+              2h  p  gets Rex's listing from s, to show until 14d
+              1d  p  drops Rex
+              1d  p  notes Rex's adoption, to remember until 57d4h
+            1d2h  p  withdraws Rex's listing from s, to remember until 56d2h
+    --- At 1d3h ---
+    s (clock 1d3h)
+      Rex  visible  until 14d
+    p (clock 1d3h)
+      Rex  noted      forget at 57d4h = clock 1d + lifetime 14d + 3 renewals x 14d + 4 x clock error 1h
+      Rex  withdrawn  forget at 56d2h = expiry 14d + 3 renewals x 14d + 2 x clock error 1h
+
+            1d4h  s  confirms Rex's unconfirmed withdrawal from p, to remember until 14d2h
+            1d6h  p  gets Rex's withdrawal from s, to remember until 14d2h
+    --- At 1d6h ---
+    s (clock 1d6h)
+      Rex  withdrawn  forget at 14d2h = expiry 14d + 2 x clock error 1h
+    p (clock 1d6h)
+      Rex  noted      forget at 57d4h = clock 1d + lifetime 14d + 3 renewals x 14d + 4 x clock error 1h
+      Rex  withdrawn  forget at 14d2h = expiry 14d + 2 x clock error 1h
+
+    No withdrawn listing reappeared.
+
+    """
+  with_scenario(scenario, () => {
+    expect run_command("run in") == CommandResult { stdout: expected }
+  })
+}
+
+test "an adoption gets no expired listing, and nothing from a peer that's down or cut off"
+    with scenarios {
+  scenario = """
+    nodes s h p
+    link s p
+    post s Rex
+    post s Tofu 1d
+    link h p
+    wait 1h
+    drop p Rex
+    drop p Tofu
+    wait 1d
+    adopt p Tofu
+    cut s p
+    crash h
+    adopt p Rex
+    wait 1d
+    show
+    restart h
+    """
+  expected = """
+    Listings last up to 14d, with up to 3 renewals. Clocks may be off by 1h.
+
+              0s  s  posts Rex, to show until 14d
+              0s  p  gets Rex's listing from s, to show until 14d
+              0s  s  posts Tofu, to show until 1d
+              0s  p  gets Tofu's listing from s, to show until 1d
+              0s  h  gets Rex's listing from p, to show until 14d
+              0s  h  gets Tofu's listing from p, to show until 1d
+              1h  p  drops Rex
+              1h  p  drops Tofu
+              1d  s  stops showing Tofu: it has expired
+              1d  h  stops showing Tofu: it has expired
+            1d1h  p  notes Tofu's adoption, to remember until 57d5h
+            1d1h  p  notes Rex's adoption, to remember until 57d5h
+            1d2h  s  forgets Tofu's listing
+    --- At 2d1h ---
+    s (clock 2d1h)
+      Rex  visible  until 14d
+    h (down, clock 2d1h)
+      Rex   offline  until 14d
+      Tofu  expired  forget at 1d2h = expiry 1d + 2 x clock error 1h
+    p (clock 2d1h)
+      Rex   noted  forget at 57d5h = clock 1d1h + lifetime 14d + 3 renewals x 14d + 4 x clock error 1h
+      Tofu  noted  forget at 57d5h = clock 1d1h + lifetime 14d + 3 renewals x 14d + 4 x clock error 1h
+
+            2d1h  h  forgets Tofu's listing
+            2d1h  p  withdraws Rex's listing from h, to remember until 56d2h
+            2d1h  h  gets Rex's unconfirmed withdrawal from p, to remember until 56d2h
+    --- At 2d1h ---
+    s (clock 2d1h)
+      Rex  visible  until 14d
+    h (clock 2d1h)
+      Rex  withdrawn  forget at 56d2h = expiry 14d + 3 renewals x 14d + 2 x clock error 1h
+    p (clock 2d1h)
+      Rex   noted      forget at 57d5h = clock 1d1h + lifetime 14d + 3 renewals x 14d + 4 x clock error 1h
+      Rex   withdrawn  forget at 56d2h = expiry 14d + 3 renewals x 14d + 2 x clock error 1h
+      Tofu  noted      forget at 57d5h = clock 1d1h + lifetime 14d + 3 renewals x 14d + 4 x clock error 1h
+
+    No withdrawn listing reappeared.
+
+    """
+  with_scenario(scenario, () => {
+    expect run_command("run in") == CommandResult { stdout: expected }
+  })
+}

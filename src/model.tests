@@ -155,6 +155,11 @@ fn Model.act(edit self, at: NodeId, action: Action) {
       withdrawal = Record { ..held, status: :reported }
       @log(at, :acted(withdrawal))
       @store(at, withdrawal, skip: none)
+    } else if not @sites[at].held.has(animal) {
+      for peer in 0..size {
+        theirs = @sites[peer].held.get(animal) else continue
+        if @sites[peer].is_up { @send(peer, at, theirs) }
+      }
     }
 
     note = Note { id, animal, made_at: @clock(at) }

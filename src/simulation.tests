@@ -306,3 +306,45 @@ test "with good clocks, drops bring back no withdrawn listing, and last until on
     }
   }
 }
+
+// Three nodes with good clocks, after random steps that include drops and crashes.
+fn after_random_steps(edit rng: random.Rng) -> Simulation {
+  var simulation = Simulation(Policy { lifetime: 4, renewals: rng.below(3), clock_error: 1 }, 3)
+  _ = simulation.run(:act(0, :post("Biscuit", 4)))
+  for _ in 0..rng.below(40) {
+    at = rng.below(3)
+    _ = simulation.run(match rng.below(12) {
+      0..=1 => :act(at, :drop("Biscuit"))
+      2 => :crash(at)
+      3..=4 => :restart(at)
+      else => random_step(edit rng)
+    })
+  }
+
+  simulation
+}
+
+// It doesn't matter whether the site holds the listing, dropped it, forgot it or never had it.
+test "with good clocks, an adoption takes down a linked peer's listing within a round trip" (
+  seed: Int,
+) {
+  var rng = random.new(seed)
+  for _ in 0..40 {
+    var simulation = after_random_steps(edit rng)
+    at = rng.between(1, 2)
+    peer = (at + rng.between(1, 2)) % 3
+    delay = rng.below(3)
+
+    // The wait lets their catching up end, so that it can't do the adoption's work.
+    _ = simulation.run_all([:restart(at), :restart(peer), :link(at, peer, delay), :wait(delay)])
+    if rng.chance(0.7) { _ = simulation.run(:act(at, :drop("Biscuit"))) }
+    if not simulation.showing_biscuit().has(peer) { continue }
+    shown = copy simulation.cluster.sites[peer].node.records[biscuit].listing
+    if simulation.cluster.clock(at) + delay >= shown.expires { continue }
+
+    _ = simulation.run_all([:act(at, :adopt("Biscuit")), :wait(2 * delay)])
+    if simulation.cluster.sites[peer].node.records.get(biscuit) is some(held) {
+      expect held.is_withdrawal() or held.listing.number > shown.number
+    }
+  }
+}

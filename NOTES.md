@@ -35,6 +35,8 @@
     withdrawal or a note.
 14. After an accepted drop, the site doesn't show the animal until a listing of it arrives again,
     whatever its clock does.
+15. With good clocks, an adoption at a site with no record takes down a peer's listing within one
+    round trip, if both stay running and linked, and it's still live on reaching that site.
 
 ## Other rules
 - Any site may record an adoption, even while the poster is unreachable. It ends the animal's

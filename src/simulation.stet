@@ -93,6 +93,7 @@ fn Simulation.act(edit self, at: NodeId, action: Action) {
 
   if entry.note is some(note) {
     @log(at, :noted(note))
+    if not @cluster.sites[at].node.records.has(note.id) { @catch_up_on(at, note.id) }
     @set_timer(at, note.id, @cluster.policy.forget_note_at(note))
     @run_timers(at)
   }
@@ -142,6 +143,16 @@ fn Simulation.exchange_records(edit self, a: NodeId, b: NodeId) {
   if not (@is_up(a) and @is_up(b)) { return }
   for record in @cluster.sites[a].node.records.values() { @offer(a, b, record) }
   for record in @cluster.sites[b].node.records.values() { @offer(b, a, record) }
+}
+
+// A note is never sent, so a node with no record needs a peer's listing to withdraw before anyone
+// else can hear of the adoption.
+fn Simulation.catch_up_on(edit self, at: NodeId, id: AnimalId) {
+  for peer in @network.peers(at) {
+    if @is_up(peer) and @cluster.sites[peer].node.records.get(id) is some(record) {
+      @offer(peer, at, record)
+    }
+  }
 }
 
 fn Simulation.offer(edit self, from: NodeId, to: NodeId, record: Record) {

@@ -1,6 +1,6 @@
 import random
 import ./records { Relisting, Status }
-import ./times { day, hour }
+import ./times { Span, day, hour }
 
 const policy = Policy { lifetime: 14 * day, renewals: 2, clock_error: hour }
 const biscuit = AnimalId { poster: 0, serial: 0 }
@@ -346,5 +346,57 @@ test "with good clocks, an adoption takes down a linked peer's listing within a 
     if simulation.cluster.sites[peer].node.records.get(biscuit) is some(held) {
       expect held.is_withdrawal() or held.listing.number > shown.number
     }
+  }
+}
+
+// Returns what happens when partners that each withdrew a different renewal are linked at random,
+// in the last 20s of those withdrawals. Some of them may have had the poster's confirmation.
+fn link_as_withdrawals_fall_due(seed: Int, clock_error: Span, is_confirmed: Bool) -> List<Event> {
+  var rng = random.new(seed)
+  count = rng.between(2, 9)
+  var simulation = Simulation(Policy { lifetime: hour, renewals: count, clock_error }, count + 1)
+  _ = simulation.run(:act(0, :post("Biscuit", hour)))
+  for at in 1..=count {
+    _ = simulation.run_all([:link(0, at, 0), :cut(0, at), :act(at, :adopt("Biscuit"))])
+    _ = simulation.run_all([:wait(hour - rng.between(1, 2)), :act(0, :renew("Biscuit", hour))])
+  }
+
+  _ = simulation.run(:act(0, :adopt("Biscuit")))
+  for at in 1..=count {
+    if is_confirmed and rng.chance(0.3) { _ = simulation.run_all([:link(0, at, 0), :cut(0, at)]) }
+    _ = simulation.run(:clock(at, rng.between(0, min(clock_error, 9))))
+  }
+
+  last_deadline = (count + 1) * hour + 2 * clock_error
+  _ = simulation.run(:wait(last_deadline - rng.between(1, 20) - simulation.cluster.now))
+  var steps = List<Step>()
+  for a in 1..=count {
+    for b in 1..a {
+      if rng.chance(0.8) { steps.push(:link(a, b, rng.below(4))) }
+    }
+  }
+
+  events = simulation.run_all(steps + [:wait(last_deadline - simulation.cluster.now)])
+  expect simulation.cluster.sites.all(site => site.node.records.is_empty())
+  events
+}
+
+test "a withdrawal that's falling due crosses a link once in catching up, and at most once more" (
+  seed: Int,
+) {
+  var crossings = Map<(NodeId, NodeId, Record), Int>()
+  for event in link_as_withdrawals_fall_due(seed, 10, is_confirmed: each(false, true)) {
+    :received(record, some(from), _) = event.what else continue
+    crossings.increment((from, event.at, record))
+    expect crossings[(from, event.at, record)] <= 2
+  }
+}
+
+test "with steady clocks and no confirmation, a site forgets each withdrawal once" (seed: Int) {
+  var forgotten = Set<(NodeId, Record)>()
+  for event in link_as_withdrawals_fall_due(seed, each(0, 10), is_confirmed: false) {
+    :forgot(record) = event.what else continue
+    expect not forgotten.has((event.at, record))
+    forgotten.add((event.at, record))
   }
 }

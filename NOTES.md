@@ -37,6 +37,7 @@
     whatever its clock does.
 15. With good clocks, an adoption at a site with no record takes down a peer's listing within one
     round trip, if both stay running and linked, and it's still live on reaching that site.
+16. Withdrawals that are falling due don't multiply, and are still forgotten on time.
 
 ## Other rules
 - Any site may record an adoption, even while the poster is unreachable. It ends the animal's
@@ -80,7 +81,8 @@
 - A poster that has already forgotten a listing can't confirm a withdrawal of it. So a late or
   replayed unconfirmed withdrawal is remembered again, until its own deadline.
 - Nodes pass news to their linked peers at once, and exchange all their records on a link or a
-  restart. They pass on neither expired listings nor withdrawals that are due to be forgotten.
+  restart. They pass on neither expired listings nor withdrawals that are due to be forgotten, and
+  README.md has a limit for those that are falling due.
 - A node that's down does nothing as its clock moves. When it restarts, it hides, shows again or
   forgets each record according to its clock, before it catches up.
 - A step that a node refuses is an event in the report, and the scenario goes on.

@@ -16,6 +16,7 @@ type Site {
   held: Map<Text, Record> = Map(),
   notes: Map<Text, Note> = Map(),
   marks: Map<(Text, Int), Int> = Map(),
+  passed_on: List<Record> = [],
   showing: Map<Text, Int> = Map(),
   must_not_show: Set<(Text, Int)> = Set(),
   ever_held: List<Record> = [],
@@ -124,6 +125,7 @@ fn Model.look_over(edit self, at: NodeId) {
 
   clock = @clock(at)
   @sites[at].marks.retain((_, due) => clock < due)
+  @sites[at].passed_on = @sites[at].passed_on.filter(record => clock < @deadline(record))
 }
 
 fn Model.show(edit self, at: NodeId, listing: Listing) {
@@ -274,6 +276,12 @@ fn Model.receipt_for(self, at: NodeId, message: Record) -> Receipt {
   if found is some(held) and message.listing.number == held.listing.number {
     if message.status is :listed and held.status is not :listed { return :ignored(:withdrawn) }
     if rank(message) <= rank(held) { return :ignored(:old_news) }
+    if message.status is :reported
+        and held.status is :reported
+        and @clock(at) >= @deadline(message) {
+      return :ignored(:outlived)
+    }
+
     if message.status is not :listed and held.status is :listed and is_own {
       return :stored(Record { ..held, status: :confirmed })
     }
@@ -322,8 +330,13 @@ fn Model.store(edit self, at: NodeId, record: Record, skip: NodeId?) {
   @sites[at].held[record.listing.animal] = record
   @sites[at].ever_held.push(record)
   if record.status is not :listed { @forbid(at, record.listing) }
+  is_limited = record.status is :reported
+    and @deadline(record) - @clock(at) <= 2 * @policy.clock_error
+    and not @sites[at].marks.has((record.listing.animal, record.listing.number))
+  is_repeat = is_limited and @sites[at].passed_on.has(record)
+  if is_limited { @sites[at].passed_on.push(record) }
   for peer in 0..size {
-    if peer != skip { @send(at, peer, record) }
+    if peer != skip and not is_repeat { @send(at, peer, record) }
   }
 
   if record.status is :listed { @show(at, record.listing) }

@@ -383,6 +383,8 @@ pub fn Node.receive(edit self, message: Record, clock: Time) -> Receipt {
       :listed if is_own => result == :stored(Record { listing: record.listing, status: :confirmed })
       :listed => result == :stored(message)
       :reported if message.status is :confirmed => result == :stored(message)
+      :reported if message.listing.renewals > record.listing.renewals => result
+        == (if clock < deadline(policy, message) { :stored(message) } else { :ignored(:outlived) })
       else => result == :stored(message) or result is :ignored(_)
     }
   }
@@ -548,9 +550,11 @@ fn Node.objection(self, message: Record, clock: Time) -> Ignored? {
     }
   }
 
-  // Even a withdrawal that's due to be forgotten replaces a record that would be kept for longer.
+  // Even a withdrawal that's due to be forgotten ends a listing, or confirms another. But one that
+  // only replaced its like would leave the node with nothing, to take the older as news again.
   if message.is_withdrawal() {
-    return if not is_held and clock >= @policy.forget_at(message) { :outlived } else { none }
+    changes_status = is_held and held?.status != message.status
+    return if not changes_status and clock >= @policy.forget_at(message) { :outlived } else { none }
   }
 
   // A poster that took an old version back could renew it, and so get its renewals twice.

@@ -129,6 +129,14 @@ test "a poster confirms a mirror's withdrawal with its last version" {
   expect mirror.forget_if_due(biscuit, 30 * day)
 }
 
+test "a renewal's unconfirmed withdrawal replaces an older one, unless it's already due" {
+  var (shelter, listed) = posted()
+  var mirror = mirror_with(Record { ..listed, status: :reported })
+  newer = Record { ..shelter.renew(biscuit, 14 * day, day), status: :reported }
+  expect mirror.receive(newer, 29 * day + 2 * hour) == :ignored(:outlived)
+  expect mirror.receive(newer, 29 * day + 2 * hour - 1) == :stored(newer)
+}
+
 test "a poster never takes its own listing back, whatever its clock says" {
   var (shelter, listed) = posted()
   expect shelter.forget_if_due(biscuit, 15 * day)

@@ -107,6 +107,11 @@ pub fn Policy.forget_mark_at(self, withdrawal: Record, later: Listing) -> Time {
   min(@forget_at(withdrawal), later.expires + @clock_spread())
 }
 
+// Whether a record is an unconfirmed withdrawal that's only still kept to allow for clock error.
+pub fn Policy.is_falling_due(self, record: Record, clock: Time) -> Bool {
+  record.status is :reported and clock >= @expiry_if_renewed(record.listing)
+}
+
 // Whether a stay could have begun before a note was made, if both clocks are good.
 pub fn Policy.note_covers(self, note: Note, stay: Stay) -> Bool {
   claim result == is_covered(self, note, stay)

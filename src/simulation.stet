@@ -3,7 +3,7 @@ import sorted { SortedSet }
 import ./cluster { Cluster }
 import ./network { Network }
 import ./node { Entry, Receipt, Refusal }
-import ./records { Listing, ListingId, AnimalId, NodeId, Note, Policy, Record }
+import ./records { Listing, ListingId, AnimalId, NodeId, Note, Policy, Record, Renewals }
 import ./scenario { Action, Replayed, Step }
 import ./times { Time }
 
@@ -33,6 +33,9 @@ type Host {
   mark_timers: Heap<(Time, ListingId)> = Heap(),
   showing: Map<AnimalId, Int> = Map(),                // the number of each animal's listing
   hidden: SortedSet<(Time, AnimalId)> = SortedSet(),  // expired listings, by their expiry
+
+  // The withdrawals that it has passed on as they were falling due, each until its own deadline.
+  passed_on: SortedSet<(Time, ListingId, Renewals)> = SortedSet(),
 }
 
 pub type Simulation {
@@ -180,10 +183,7 @@ fn Simulation.deliver(edit self, to: NodeId, message: Record, from: NodeId?) {
 
 // Passes on a record that a node has just stored, and sets its timers.
 fn Simulation.spread(edit self, at: NodeId, record: Record, skip: NodeId?) {
-  for peer in @network.peers(at) {
-    if peer != skip { @offer(at, peer, record) }
-  }
-
+  @pass_on(at, record, skip)
   id = record.listing.id
   @set_timer(at, id, @cluster.policy.forget_at(record))
   if record.is_withdrawal() {
@@ -193,6 +193,22 @@ fn Simulation.spread(edit self, at: NodeId, record: Record, skip: NodeId?) {
   }
 
   @run_timers(at)
+}
+
+// Each time that a node forgets one of a listing's withdrawals, those that last longer are news to
+// it again. They'd multiply if it passed them on each time. But a marked one is only news because
+// of a drop, and a new peer may still be showing its listing.
+fn Simulation.pass_on(edit self, at: NodeId, record: Record, skip: NodeId?) {
+  Listing { id, number, renewals, .. } = record.listing
+  if @cluster.policy.is_falling_due(record, @cluster.clock(at))
+      and not @cluster.sites[at].node.marks.has((id, number)) {
+    due = @cluster.policy.forget_at(record)
+    if not @hosts[at].passed_on.add((due, (id, number), renewals)) { return }
+  }
+
+  for peer in @network.peers(at) {
+    if peer != skip { @offer(at, peer, record) }
+  }
 }
 
 fn Simulation.display(edit self, at: NodeId, listing: Listing) {
@@ -282,6 +298,10 @@ fn Simulation.run_timers(edit self, at: NodeId) {
   while @hosts[at].mark_timers.peek() is some((due, listing)) and due <= @cluster.clock(at) {
     @hosts[at].mark_timers.pop((a, b) => a < b)
     @cluster.forget_mark_if_due(at, listing)
+  }
+
+  while @hosts[at].passed_on.first() is some((due, _, _)) and due <= @cluster.clock(at) {
+    _ = @hosts[at].passed_on.pop_first()
   }
 
   if @hosts[at].next_due() is some(due) { _ = @alarms.add((due - @cluster.sites[at].skew, at)) }

@@ -400,3 +400,24 @@ test "with steady clocks and no confirmation, a site forgets each withdrawal onc
     forgotten.add((event.at, record))
   }
 }
+
+test "after a drop, a withdrawal that's falling due is passed on again, to a peer that needs it" {
+  var simulation = Simulation(Policy { ..policy, renewals: 0 }, 4)
+  _ = simulation.run(:act(0, :post("Biscuit", day)))
+  for at in [2, 3] { _ = simulation.run_all([:link(0, at, 0), :cut(0, at)]) }
+  _ = simulation.run_all([
+    :act(3, :adopt("Biscuit")),
+    :clock(2, -hour),
+    :wait(day),
+    :link(1, 3, 0),
+    :cut(1, 3),
+    :act(0, :relist("Biscuit", day, :new_stay)),
+    :link(0, 1, 0),
+    :cut(0, 1),
+    :act(1, :drop("Biscuit")),
+    :link(1, 2, 0),
+  ])
+  expect simulation.showing_biscuit() == [0, 2]
+  _ = simulation.run(:link(1, 3, 0))
+  expect simulation.showing_biscuit() == [0]
+}

@@ -1520,3 +1520,111 @@ test "an adoption gets no expired listing, and nothing from a peer that's down o
     expect run_command("run in") == CommandResult { stdout: expected }
   })
 }
+
+test "after a drop, a slow copy of a listing from a stay that has ended is ignored" with scenarios {
+  scenario = """
+    nodes shelter partner slow
+    link shelter partner
+    link shelter slow
+    link slow partner 6d
+    post shelter Rex
+    cut slow partner
+    wait 1d
+    relist shelter Rex
+    wait 1d
+    adopt shelter Rex
+    wait 1d
+    return shelter Rex
+    wait 1d
+    drop partner Rex
+    wait 3d
+    """
+  expected = """
+    Listings last up to 14d, with up to 3 renewals. Clocks may be off by 1h.
+
+              0s  shelter  posts Rex, to show until 14d
+              0s  partner  gets Rex's listing from shelter, to show until 14d
+              0s  slow     gets Rex's listing from shelter, to show until 14d
+              1d  shelter  relists Rex (2), to show until 15d
+              1d  partner  gets Rex (2)'s listing from shelter, to show until 15d
+              1d  slow     gets Rex (2)'s listing from shelter, to show until 15d
+              2d  shelter  withdraws Rex (2), to remember until 15d2h
+              2d  partner  gets Rex (2)'s withdrawal from shelter, to remember until 15d2h
+              2d  slow     gets Rex (2)'s withdrawal from shelter, to remember until 15d2h
+              3d  shelter  relists Rex (3) after its return, to show until 17d
+              3d  partner  gets Rex (3)'s listing from shelter, to show until 17d
+              3d  slow     gets Rex (3)'s listing from shelter, to show until 17d
+              4d  partner  drops Rex (3)
+              6d  slow     ignores Rex's listing from partner: it knows of a later listing
+              6d  partner  ignores Rex's listing from slow: it remembers the withdrawal
+    --- At 7d ---
+    shelter (clock 7d)
+      Rex (3)  visible  until 17d
+    partner (clock 7d)
+      nothing
+    slow (clock 7d)
+      Rex (3)  visible  until 17d
+
+    No withdrawn listing reappeared.
+
+    """
+  with_scenario(scenario, () => {
+    expect run_command("run in") == CommandResult { stdout: expected }
+  })
+}
+
+test "an earlier listing is a reappearance only after a later one's withdrawal" with scenarios {
+  scenario = """
+    nodes s p
+    link s p
+    post s Rex
+    post s Tofu
+    wait 1d
+    relist s Rex
+    relist s Tofu
+    wait 1d
+    adopt s Rex
+    cut s p
+    drop p Tofu
+    replay p Tofu
+    clock p +20d
+    clock p 0s
+    replay p Rex listings
+    """
+  expected = """
+    Listings last up to 14d, with up to 3 renewals. Clocks may be off by 1h.
+
+              0s  s  posts Rex, to show until 14d
+              0s  p  gets Rex's listing from s, to show until 14d
+              0s  s  posts Tofu, to show until 14d
+              0s  p  gets Tofu's listing from s, to show until 14d
+              1d  s  relists Rex (2), to show until 15d
+              1d  p  gets Rex (2)'s listing from s, to show until 15d
+              1d  s  relists Tofu (2), to show until 15d
+              1d  p  gets Tofu (2)'s listing from s, to show until 15d
+              2d  s  withdraws Rex (2), to remember until 15d2h
+              2d  p  gets Rex (2)'s withdrawal from s, to remember until 15d2h
+              2d  p  drops Tofu (2)
+              2d  p  gets Tofu's listing from a replay, to show until 14d
+              2d  p  gets Tofu (2)'s listing from a replay, to show until 15d
+              2d  p  forgets Rex (2)'s withdrawal
+              2d  p  stops showing Tofu (2): it has expired
+              2d  p  forgets Tofu (2)'s listing
+              2d  p  gets Rex's listing from a replay, to show until 14d
+              2d  p  SHOWS Rex AGAIN, AFTER ITS WITHDRAWAL
+              2d  p  gets Rex (2)'s listing from a replay, to show until 15d
+              2d  p  SHOWS Rex (2) AGAIN, AFTER ITS WITHDRAWAL
+    --- At 2d ---
+    s (clock 2d)
+      Rex (2)   withdrawn  forget at 15d2h = expiry 15d + 2 x clock error 1h
+      Tofu (2)  visible    until 15d
+    p (clock 2d, which has broken its limit)
+      Rex (2)  visible  until 15d
+
+    A withdrawn listing reappeared on p, whose clock broke its limit.
+
+    """
+  with_scenario(scenario, () => {
+    expect run_command("run in") == CommandResult { exit_code: 1, stdout: expected }
+  })
+}

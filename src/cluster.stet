@@ -46,10 +46,14 @@ pub type Cluster {
   // The true time at which each animal's adoption was last recorded.
   adopted: ProofOnly<SpecMap<AnimalId, Time>> = proof_only(SpecMap<AnimalId, Time>()),
 }
-  // A node whose clock has been good never shows a listing whose withdrawal it has heard of.
+  // A node whose clock has been good never shows a listing whose withdrawal it has heard of, or any
+  // earlier listing of that animal.
   claim every site in @sites {
-    every _, held in site.node.records {
-      if site.has_kept_time and has_heard(site, held.listing) and held.status is :listed {
+    every heard in site.heard_withdrawn {
+      if site.has_kept_time
+          and site.node.records.get(heard.0) is some(held)
+          and held.listing.number <= heard.1
+          and held.status is :listed {
         @now + site.skew >= held.listing.expires
       }
     }

@@ -206,12 +206,12 @@ test "once its mark is forgotten, a listing comes back only if the clock is beyo
 }
 
 // The numbers are tiny, so that steps often land exactly on a deadline. Clocks stay within 1s.
-fn random_step(edit rng: random.Rng) -> Step {
+fn random_step(edit rng: random.Rng, lifetime: Span = 4) -> Step {
   at = rng.below(3)
   match rng.below(16) {
-    0..=1 => :act(at, :relist("Biscuit", rng.between(1, 4), :same_stay))
-    2..=3 => :act(at, :relist("Biscuit", rng.between(1, 4), :new_stay))
-    4 => :act(0, :renew("Biscuit", 4))
+    0..=1 => :act(at, :relist("Biscuit", rng.between(lifetime - 3, lifetime), :same_stay))
+    2..=3 => :act(at, :relist("Biscuit", rng.between(lifetime - 3, lifetime), :new_stay))
+    4 => :act(0, :renew("Biscuit", lifetime))
     5 => :act(at, :adopt("Biscuit"))
     6..=7 => :replay(at, "Biscuit", if rng.chance(0.5) { :listings } else { :withdrawals })
     8..=10 => :clock(at, rng.between(-1, 1))
@@ -266,15 +266,16 @@ test "with good clocks, an adoption hides every earlier listing and spares a lat
 }
 
 // Like the last test, this goes by what happened, and not by what the nodes keep.
-test "with good clocks, drops bring back no withdrawn listing, and last until one arrives" (
+test "with good clocks, drops bring back no withdrawn or earlier listing, and last until one arrives" (
   seed: Int,
 ) {
   var rng = random.new(seed)
-  var simulation = Simulation(Policy { lifetime: 4, renewals: rng.below(3), clock_error: 1 }, 3)
-  var withdrawn = Set<(NodeId, Int)>(), is_dropped = [false; 3]
-  _ = simulation.run(:act(0, :post("Biscuit", 4)))
+  lifetime = each(4, 40)  // With the longer, many listings are live at once.
+  var simulation = Simulation(Policy { lifetime, renewals: rng.below(3), clock_error: 1 }, 3)
+  var last_withdrawn = [0; 3], is_dropped = [false; 3]
+  _ = simulation.run(:act(0, :post("Biscuit", lifetime)))
   for _ in 0..600 {
-    var step = random_step(edit rng)
+    var step = random_step(edit rng, lifetime)
 
     // Most adoptions move to the poster, since a partner's note would hide the listing anyway.
     if step is :act(_, :adopt(_)) and rng.chance(0.9) { step = :act(0, :adopt("Biscuit")) }
@@ -289,20 +290,20 @@ test "with good clocks, drops bring back no withdrawn listing, and last until on
 
       for record in records {
         if record.is_withdrawal() {
-          withdrawn.add((event.at, record.listing.number))
+          last_withdrawn[event.at] = max(last_withdrawn[event.at], record.listing.number)
         } else {
           is_dropped[event.at] = false
         }
       }
 
       if event.what is :received(_, _, :stored(kept)) and not kept.is_withdrawal() {
-        expect not withdrawn.has((event.at, kept.listing.number))
+        expect kept.listing.number > last_withdrawn[event.at]
       }
     }
 
     for at in simulation.showing_biscuit() {
       shown = simulation.cluster.sites[at].node.records[biscuit]
-      expect not is_dropped[at] and not withdrawn.has((at, shown.listing.number))
+      expect not is_dropped[at] and shown.listing.number > last_withdrawn[at]
     }
   }
 }

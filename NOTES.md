@@ -1,25 +1,20 @@
 # Notes
 
 ## Open questions
-- **Should a withdrawn listing stay down after a `drop`?** Say that Rex is withdrawn and returned,
-  and a partner drops Rex (2), which had replaced the withdrawal. Judged "as at any site without a
-  record", as the ticket asks, a late copy of the first listing would show, and break rule 1. So
-  rule 1 wins: the drop is accepted, but the site ignores just that listing, with "it remembers the
-  withdrawal". README.md describes the *mark* that it keeps for this. Refusing such a drop would
-  also keep the rule, but would leave the staff no way to take Rex down.
+None.
 
 ## Rules that must always hold
-1. Once a site has made or received a withdrawal, it never shows that listing again, even after it
-   forgets the withdrawal or a later listing replaces it, and even if that one is dropped, as long
-   as its own clock stays within the stated error.
+1. Once a site has made or received a listing's withdrawal, it never again shows that listing or any
+   earlier one of the animal, as long as its own clock stays within the stated error. That holds
+   after it forgets the withdrawal or a later listing replaces it, even if that one is dropped.
 2. Passing a listing along never extends its life.
 3. Only the original poster can renew a listing, or list its animal again.
 4. No site shows a listing once its own clock has reached the expiry.
 5. Every withdrawal can be forgotten, at a time that the site works out for itself.
 6. While its clock and the poster's are good, a site shows a live listing that reaches it, unless it
-   was withdrawn or its adoption noted there, and goes on until it expires or is withdrawn. But a
-   record of a later listing of the animal displaces it, and the site's staff can drop it, until it
-   arrives again.
+   or a later one was withdrawn or its adoption noted there, and goes on until it expires or is
+   withdrawn. But a record of a later listing of the animal displaces it, and the site's staff can
+   drop it, until it arrives again.
 7. A withdrawal only ever comes from an adoption that someone recorded.
 8. A post, renewal, relisting, return or adoption that keeps to the rules is accepted. All but an
    adoption expire at the poster's clock plus the span asked for, which is at most the longest
@@ -62,12 +57,13 @@
 - A message that a site would have ignored without its note is ignored for the same reason, unless
   that reason is a mark. A mark only stops a listing that would otherwise be shown.
 - After a drop, any live version of any of the animal's listings can show, even one that's older
-  than what was dropped, unless the site made or received that very listing's withdrawal, or a note
-  covers it.
+  than what was dropped, unless the site made or received the withdrawal of that listing or a later
+  one, or a note covers it.
 - When a clock's jump or a restart makes both a record and its note due, the record is forgotten
   first, whichever deadline was earlier.
-- Showing a listing is a reappearance only if the site made or received that listing's withdrawal,
-  or recorded an adoption after it was made. Within one second, the order of the steps decides.
+- Showing a listing is a reappearance only if the site made or received its withdrawal or a later
+  listing's, or recorded an adoption after it was made. Within one second, the order of the steps
+  decides.
 - A reappearance's closing line blames the site's own clock if that broke its limit at any time in
   the run, and otherwise the poster's.
 - A renewal has to move the expiry later.

@@ -20,6 +20,7 @@ pub data Site {
   skew: Skew = 0,
   has_kept_time: Bool = true,  // Its clock has always been within the policy's error.
   heard_withdrawn: Set<ListingId> = Set(),
+  last_withdrawn: Map<AnimalId, Int> = Map(),  // the highest of those numbers, for each animal
 
   // How many listings each animal had when its own staff last told it of an adoption, whatever it
   // answered.
@@ -46,19 +47,6 @@ pub type Cluster {
   // The true time at which each animal's adoption was last recorded.
   adopted: ProofOnly<SpecMap<AnimalId, Time>> = proof_only(SpecMap<AnimalId, Time>()),
 }
-  // A node whose clock has been good never shows a listing whose withdrawal it has heard of, or any
-  // earlier listing of that animal.
-  claim every site in @sites {
-    every heard in site.heard_withdrawn {
-      if site.has_kept_time
-          and site.node.records.get(heard.0) is some(held)
-          and held.listing.number <= heard.1
-          and held.status is :listed {
-        @now + site.skew >= held.listing.expires
-      }
-    }
-  }
-
   // Once its staff have told it of an adoption, a node never shows a listing that the animal had
   // by then, if its clock and the poster's have been good.
   claim every site in @sites {
@@ -73,15 +61,15 @@ pub type Cluster {
   }
 
   // A live listing that has reached a node is shown there until it expires, the node hears of its
-  // withdrawal, a later listing displaces it or it's dropped, if that node's clock and the poster's
-  // have been good.
+  // withdrawal or a later listing's, a later listing displaces it or it's dropped, if that node's
+  // clock and the poster's have been good.
   claim every site in @sites {
     every listing in site.seen_live.keys() {
       if site.has_kept_time
           and listing.id.poster < @sites.size
           and @sites[listing.id.poster].has_kept_time
           and @now + site.skew < listing.expires
-          and not has_heard(site, listing) {
+          and not has_heard_or_later(site, listing) {
         holds_or_later(site.node, listing)
       }
     }
@@ -183,10 +171,20 @@ pub type Cluster {
     }
   }
 
-  // The rest says why the first three claims and `a_return_outlives_old_adoptions` go on holding.
+  // The rest says why the first two claims and the public proofs below go on holding.
   claim every at, site in @sites { site.node.id == at and site.node.policy == @policy }
   claim every site in @sites {
     if site.has_kept_time { -@policy.clock_error <= site.skew <= @policy.clock_error }
+  }
+
+  // `last_withdrawn` agrees with `heard_withdrawn`.
+  claim every site in @sites {
+    every id, number in site.last_withdrawn { site.heard_withdrawn.has((id, number)) }
+  }
+  claim every site in @sites {
+    every heard in site.heard_withdrawn {
+      site.last_withdrawn.get(heard.0) is some(number) and heard.1 <= number
+    }
   }
 
   // The observer knows of no listing that hasn't been made, so a new one starts afresh.
@@ -355,12 +353,27 @@ pub type Cluster {
       if site.has_kept_time
           and listing.id.poster < @sites.size
           and @sites[listing.id.poster].has_kept_time {
-        has_heard(site, listing)
+        has_heard_or_later(site, listing)
           or holds_or_later(site.node, listing)
           or listing.expires + @policy.clock_error <= @now
       }
     }
   }
+
+// A node whose clock has been good never shows a listing whose withdrawal it has heard of, or any
+// earlier listing of that animal.
+pub proof fn withdrawn_listings_stay_down(cluster: Cluster, at: NodeId, heard: ListingId) {
+  require at < cluster.sites.size
+
+  spec site = cluster.sites[at]
+  claim if site.has_kept_time
+      and site.heard_withdrawn.has(heard)
+      and site.node.records.get(heard.0) is some(held)
+      and held.listing.number <= heard.1
+      and held.status is :listed {
+    cluster.now + site.skew >= held.listing.expires
+  }
+}
 
 // Nothing has to be kept forever. However a listing is renewed, relayed or withdrawn, and whatever
 // the clocks do, its first version fixes a reading by which every node can forget it.
@@ -459,6 +472,11 @@ spec fn has_heard(site: Site, listing: Listing) -> Bool {
   site.heard_withdrawn.has((listing.id, listing.number))
 }
 
+// Whether it has made or received that withdrawal, or one of a later listing of the animal.
+spec fn has_heard_or_later(site: Site, listing: Listing) -> Bool {
+  site.last_withdrawn.get(listing.id) is some(number) and listing.number <= number
+}
+
 // Whether a node will show the listing for at least as long as this version says, or else holds a
 // record of a later listing.
 spec fn holds_or_later(node: Node, listing: Listing) -> Bool {
@@ -532,7 +550,9 @@ spec fn noted_expiry(policy: Policy, note: Note, renewals: Int) -> Int {
 
 fn Site.hear(edit self, record: Record) {
   if record.is_withdrawal() {
-    @heard_withdrawn.add((record.listing.id, record.listing.number))
+    Listing { id, number, .. } = record.listing
+    @heard_withdrawn.add((id, number))
+    @last_withdrawn[id] = max(@last_withdrawn.get(id) else number, number)
   }
 }
 
@@ -546,11 +566,11 @@ pub fn Cluster.new(policy: Policy, size: Size) -> Cluster {
 pub fn Cluster.clock(self, at: NodeId) -> Time { @now + @sites[at].skew }
 
 // Whether a node is showing a listing whose withdrawal it has heard of, or one that was made before
-// an adoption that it was told of.
+// such a listing, or before an adoption that it was told of.
 pub fn Cluster.has_reappeared(self, at: NodeId, id: AnimalId) -> Bool {
   claim if @sites[at].has_kept_time
       and @sites[at].node.records.get(id) is some(held)
-      and has_heard(@sites[at], held.listing) {
+      and has_heard_or_later(@sites[at], held.listing) {
     not result
   }
 
@@ -559,7 +579,8 @@ pub fn Cluster.has_reappeared(self, at: NodeId, id: AnimalId) -> Bool {
   site = @sites[at]
   number = site.node.records.get(id)?.listing.number else return false
   is_adopted = site.told_adopted.get(id) is some(count) and number <= count
-  (site.heard_withdrawn.has((id, number)) or is_adopted) and site.node.shows(id, @clock(at))
+  is_withdrawn = site.last_withdrawn.get(id) is some(last) and number <= last
+  (is_withdrawn or is_adopted) and site.node.shows(id, @clock(at))
 }
 
 pub fn Cluster.advance_to(edit self, time: Time) {
@@ -770,12 +791,6 @@ pub fn Cluster.deliver(edit self, at: NodeId, message: Record) -> Receipt {
 
   clock = @clock(at)
 
-  // A withdrawn listing that nothing here rules out any more has expired on a good clock.
-  prove if @sites[at].has_kept_time and has_heard(@sites[at], message.listing) {
-    keeps_out(@sites[at].node, (message.listing.id, message.listing.number))
-      or message.listing.expires <= @now + @sites[at].skew
-  }
-
   proof known_adoption_is_near(self, at, message)
   spec met = @sites[at].node.records.get(message.listing.id) else message
   proof mark_is_settled(self, message, met)
@@ -784,6 +799,20 @@ pub fn Cluster.deliver(edit self, at: NodeId, message: Record) -> Receipt {
   spec sites_before = @sites
   spec issued_before = @issued
   receipt = @sites[at].node.receive(message, clock)
+
+  // A new mark is for the message or the record that it met, so the lemma above settles it.
+  prove every listing, due in @sites[at].node.marks {
+    is_settled_by(@policy, issued_before, listing, due)
+  } by {
+    cases before.marks.has(listing)
+  }
+
+  prove every listing, _ in @sites[at].node.marks {
+    sites_before[at].heard_withdrawn.has(listing)
+      or (message.status is not :listed and listing == (message.listing.id, message.listing.number))
+  } by {
+    cases before.marks.has(listing)
+  }
 
   // A delivery makes no note and no new version, and never shortens a listing.
   prove every id, note in @sites[at].node.notes { before.notes.get(id) == note }
@@ -832,6 +861,7 @@ pub fn Cluster.deliver(edit self, at: NodeId, message: Record) -> Receipt {
   prove every heard in @sites[at].heard_withdrawn { @adopted.has(heard.0) }
 
   if message.is_visible(clock) {
+    prove @issued.has(Record { listing: message.listing, status: :listed })
     @sites[at].seen_live = proof_only(@sites[at].seen_live.with_key(message.listing))
   }
 
@@ -839,32 +869,23 @@ pub fn Cluster.deliver(edit self, at: NodeId, message: Record) -> Receipt {
     @sites[at].dropped = proof_only(@sites[at].dropped.without(message.listing.id))
   }
 
-  // A listing that's still unwithdrawn here is one whose withdrawal this message didn't bring.
-  prove every id, held in @sites[at].node.records {
-    if held.status is :listed and has_heard(@sites[at], held.listing) {
-      has_heard(sites_before[at], held.listing)
-        and (before.records.get(id) == held
-          or (held == message
-            and clock < message.listing.expires
-            and not keeps_out(before, (id, message.listing.number))))
-    }
-  }
-
   // What the node was keeping up stays up unless it's withdrawn, and so does a live message.
   prove every listing: Listing {
-    if holds_or_later(before, listing) or has_heard(sites_before[at], listing) {
-      holds_or_later(@sites[at].node, listing) or has_heard(@sites[at], listing)
+    if holds_or_later(before, listing) or has_heard_or_later(sites_before[at], listing) {
+      holds_or_later(@sites[at].node, listing) or has_heard_or_later(@sites[at], listing)
     }
   }
 
   prove if message.status is :listed
       and clock < message.listing.expires
       and has_good_clocks(sites_before, sites_before[at], message.listing.id) {
-    holds_or_later(@sites[at].node, message.listing) or has_heard(@sites[at], message.listing)
+    holds_or_later(@sites[at].node, message.listing)
+      or has_heard_or_later(@sites[at], message.listing)
   } by {
     prove message.listing.expires <= clock + @policy.lifetime + 2 * @policy.clock_error
     prove if message.listing.id.poster == at {
-      holds_or_later(before, message.listing) or has_heard(sites_before[at], message.listing)
+      holds_or_later(before, message.listing)
+        or has_heard_or_later(sites_before[at], message.listing)
     }
 
     prove if before.records.get(message.listing.id) is some(held) {
@@ -907,6 +928,20 @@ pub fn Cluster.deliver(edit self, at: NodeId, message: Record) -> Receipt {
     cases other == at
   }
 
+  prove every listing in @sites[at].seen_live.keys() {
+    issued_before.has(Record { listing, status: :listed })
+  } by {
+    cases sites_before[at].seen_live.has(listing)
+  }
+
+  prove every other, site in @sites {
+    every listing in site.seen_live.keys() {
+      issued_before.has(Record { listing, status: :listed })
+    }
+  } by {
+    cases other == at
+  }
+
   // Only the poster makes a confirmed withdrawal, and it gains no listing of its own.
   prove if receipt is :stored(record) and record != message {
     record.status == (if record.listing.id.poster == at { :confirmed } else { :reported })
@@ -935,11 +970,9 @@ pub fn Cluster.deliver(edit self, at: NodeId, message: Record) -> Receipt {
     cases other == at
   }
 
-  // A new mark is for the message or the record that it met, so the lemma above settles it.
+  // So each mark has been heard of and is settled, and all that's heard of is kept out or settled.
   prove every listing, due in @sites[at].node.marks {
     @sites[at].heard_withdrawn.has(listing) and is_settled_by(@policy, issued_before, listing, due)
-  } by {
-    cases before.marks.has(listing)
   }
 
   prove every heard in @sites[at].heard_withdrawn {

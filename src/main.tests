@@ -1329,7 +1329,7 @@ test "a drop leaves a note as it is" with scenarios {
   })
 }
 
-test "after a drop, an earlier listing shows unless the site heard of its own withdrawal"
+test "after a drop, a replay brings back only a listing that's later than the withdrawn one"
     with scenarios {
   scenario = """
     nodes shelter partner
@@ -1350,7 +1350,7 @@ test "after a drop, an earlier listing shows unless the site heard of its own wi
     partner (clock 0s)
       nothing
 
-              0s  partner  gets Rex's listing from a replay, to show until 1d
+              0s  partner  ignores Rex's listing from a replay: it remembers the withdrawal
               0s  partner  ignores Rex (2)'s listing from a replay: it remembers the withdrawal
               0s  partner  gets Rex (3)'s listing from a replay, to show until 3d
     """

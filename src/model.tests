@@ -137,7 +137,7 @@ fn Model.show(edit self, at: NodeId, listing: Listing) {
 }
 
 fn Model.forbid(edit self, at: NodeId, listing: Listing) {
-  @sites[at].must_not_show.add((listing.animal, listing.number))
+  for number in 1..=listing.number { @sites[at].must_not_show.add((listing.animal, number)) }
 }
 
 // All the records of an animal that its poster has ever held, which include every version.
@@ -306,8 +306,9 @@ fn Model.receipt_for(self, at: NodeId, message: Record) -> Receipt {
     }
 
     // The real node doesn't ask whether there was a drop, so this checks that it needn't.
-    if @sites[at].ever_dropped.has(message.listing.animal)
-        and @sites[at].marks.has((message.listing.animal, message.listing.number)) {
+    Listing { animal, number, .. } = message.listing
+    if @sites[at].ever_dropped.has(animal)
+        and @sites[at].marks.any((marked, _) => marked.0 == animal and marked.1 >= number) {
       return :ignored(:withdrawn)
     }
   }

@@ -1,5 +1,6 @@
 // The rules that each node follows. A node never sees the true time, only its own clock, which the
 // caller passes in. The caller has to save the node after each change, before it sends anything.
+import sorted { SortedMap }
 import ./records {
   Listing, ListingId, AnimalId, NodeId, Note, Policy, Record, Relisting, Status, Stay, deadline,
   is_covered, mark_deadline, note_deadline,
@@ -21,8 +22,9 @@ pub type Node {
   pub readonly histories: Map<AnimalId, History> = Map(),
 
   // The listings whose withdrawals gave way to a later listing's record, and when to forget each.
-  // That record keeps them out, and these marks go on doing so if it's dropped.
+  // That record keeps out these and all earlier listings, and the marks do so if it's dropped.
   pub readonly marks: Map<ListingId, Time> = Map(),
+  marks_in_order: SortedMap<ListingId, ()> = SortedMap(),  // One animal can have thousands.
 }
   claim every id, record in @records { record.listing.id == id }
 
@@ -64,11 +66,14 @@ pub type Node {
     }
   }
 
-  // A poster has no marks, and no listing is left unwithdrawn beside its mark.
+  // A poster has no marks, and no listing is left unwithdrawn beside a mark that covers it.
   claim every listing, _ in @marks { listing.0.poster != @id }
-  claim every id, held in @records {
-    held.status is not :listed or not @marks.has((id, held.listing.number))
+  claim every _, held in @records {
+    held.status is not :listed or not is_under_mark(@marks, held.listing)
   }
+  claim @marks_in_order.is_valid()
+  claim every listing, _ in @marks { @marks_in_order.has(listing) }
+  claim every entry in @marks_in_order.entries() { @marks.has(entry.key) }
 
   // Only a message makes a mark, and only its deadline ends it.
   claim every method except [receive, mark, store, withdraw, forget_mark_if_due] {
@@ -149,6 +154,11 @@ pub spec fn is_known_adopted(node: Node, listing: Listing) -> Bool {
 
 spec fn holds_withdrawal(records: Map<AnimalId, Record>, id: AnimalId, stay: Stay) -> Bool {
   records.get(id) is some(held) and held.status is not :listed and held.listing.stay == stay
+}
+
+// Whether a listing is marked, or a later listing of its animal is.
+spec fn is_under_mark(marks: Map<ListingId, Time>, listing: Listing) -> Bool {
+  any marked, _ in marks { marked.0 == listing.id and marked.1 >= listing.number }
 }
 
 // Whether a record is this listing's withdrawal, and the other is about a later listing.
@@ -358,7 +368,7 @@ pub fn Node.receive(edit self, message: Record, clock: Time) -> Receipt {
   spec would_show = is_live and (is_later or is_renewal) and not is_own
   spec is_same_stay = held is some(record) and record.listing.stay == message.listing.stay
   spec is_adopted = is_known_adopted(old self, message.listing)
-  spec is_marked = (old @marks).has((id, message.listing.number))
+  spec is_marked = is_under_mark(old @marks, message.listing)
 
   // Another node's live listing is shown, unless it's known to be adopted, marked or out of date.
   claim if would_show and not is_adopted {
@@ -443,7 +453,7 @@ pub fn Node.receive(edit self, message: Record, clock: Time) -> Receipt {
   claim match result {
     :stored(record) => @records.get(id) == record and differs_only_at(old self, self, id)
     :ignored(_) if is_earlier and message.status is not :listed =>
-      identical(self, Node { ..old self, marks: @marks })
+      identical(self, Node { ..old self, marks: @marks, marks_in_order: @marks_in_order })
     :ignored(_) => identical(self, old self)
   }
 
@@ -475,9 +485,7 @@ pub fn Node.receive(edit self, message: Record, clock: Time) -> Receipt {
     return :stored(@withdraw(message.listing))
   }
 
-  if not message.is_withdrawal() and @marks.has((message.listing.id, message.listing.number)) {
-    return :ignored(:withdrawn)
-  }
+  if not message.is_withdrawal() and @has_mark_over(message.listing) { return :ignored(:withdrawn) }
 
   :stored(@store(message))
 }
@@ -515,7 +523,7 @@ pub fn Node.forget_note_if_due(edit self, id: AnimalId, clock: Time) -> Note? {
 
 // Forgets a listing's mark if its time has come.
 pub fn Node.forget_mark_if_due(edit self, listing: ListingId, clock: Time) {
-  claim identical(self, Node { ..old self, marks: @marks })
+  claim identical(self, Node { ..old self, marks: @marks, marks_in_order: @marks_in_order })
   claim every other: ListingId {
     if other == listing and (old @marks).get(other) is some(due) and clock >= due {
       not @marks.has(other)
@@ -524,7 +532,10 @@ pub fn Node.forget_mark_if_due(edit self, listing: ListingId, clock: Time) {
     }
   }
 
-  if @marks.get(listing) is some(due) and clock >= due { @marks.swap_remove(listing) }
+  if @marks.get(listing) is some(due) and clock >= due {
+    @marks.swap_remove(listing)
+    _ = @marks_in_order.remove(listing)
+  }
 }
 
 // Whether a record is still worth passing along.
@@ -573,6 +584,13 @@ fn Node.knows_adopted(self, listing: Listing) -> Bool {
     or (@notes.get(listing.id) is some(note) and @policy.note_covers(note, listing.stay))
 }
 
+fn Node.has_mark_over(self, listing: Listing) -> Bool {
+  claim result == is_under_mark(@marks, listing)
+
+  var marks = @marks_in_order.iter().at_least((listing.id, listing.number))
+  marks.next() is some(first) and first.key.0 == listing.id
+}
+
 fn Node.expiry_after(self, lifetime: Span, clock: Time) -> Time {
   if not (0 < lifetime <= @policy.lifetime) { fail Refusal.bad_lifetime }
   clock + lifetime
@@ -604,8 +622,7 @@ fn Node.withdraw(edit self, take listing: Listing) -> Record {
 
 fn Node.store(edit self, take record: Record) -> Record {
   proved require record.is_withdrawal() or record.listing.id.poster != @id
-  proved require record.is_withdrawal()
-    or not @marks.has((record.listing.id, record.listing.number))
+  proved require record.is_withdrawal() or not is_under_mark(@marks, record.listing)
   proved require if not record.is_withdrawal() and @notes.get(record.listing.id) is some(note) {
     not is_covered(@policy, note, record.listing.stay)
   }
@@ -632,5 +649,6 @@ fn Node.mark(edit self, withdrawal: Record, later: Listing) {
   listing = (withdrawal.listing.id, withdrawal.listing.number)
   if withdrawal.listing.id.poster != @id and not @marks.has(listing) {
     @marks[listing] = @policy.forget_mark_at(withdrawal, later)
+    _ = @marks_in_order.put(listing, ())
   }
 }

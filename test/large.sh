@@ -80,3 +80,14 @@ awk 'BEGIN {
 }' | timeout 20 "$PROGRAM" run - > out
 test "$(grep -c ' from a replay: it remembers the withdrawal$' out)" = 100000
 test "$(grep -c " gets Rex (100001)'s listing from a replay" out)" = 1
+
+# The same with a relisting in each stay, so that half the listings have no mark of their own.
+awk 'BEGIN {
+  print "nodes shelter partner\nlink shelter partner\npost shelter Rex"
+  for (i = 0; i < 100000; i++) {
+    print "wait 1s\nrelist shelter Rex\nwait 1s\nadopt shelter Rex\nreturn shelter Rex"
+  }
+  print "drop partner Rex\nreplay partner Rex listings\nwait 15d"
+}' | timeout 20 "$PROGRAM" run - > out
+test "$(grep -c ' from a replay: it remembers the withdrawal$' out)" = 200000
+test "$(grep -c " gets Rex (200001)'s listing from a replay" out)" = 1

@@ -1628,3 +1628,42 @@ test "an earlier listing is a reappearance only after a later one's withdrawal" 
     expect run_command("run in") == CommandResult { exit_code: 1, stdout: expected }
   })
 }
+
+test "a no-break space before a span makes the scenario unreadable" with scenarios {
+  with_scenario("nodes s\npost s Tofu\u{a0}3d\n", () => {
+    stderr = "listings: line 2: a name can't have a space in it\n"
+    expect run_command("run in") == CommandResult { exit_code: 2, stderr }
+  })
+}
+
+test "a comment can have any space in it, and names are compared exactly" with scenarios {
+  scenario = """
+    nodes s h p # pasted\u{a0}from\u{3000}a letter
+    post s Tofu\t3d
+    post s Zo\u{eb}
+    post h Zoe\u{308}
+    post p a\u{200c}b
+    """
+  expected = """
+    Listings last up to 14d, with up to 3 renewals. Clocks may be off by 1h.
+
+              0s  s  posts Tofu, to show until 3d
+              0s  s  posts Zo\u{eb}, to show until 14d
+              0s  h  posts Zoe\u{308}, to show until 14d
+              0s  p  posts a\u{200c}b, to show until 14d
+    --- At 0s ---
+    s (clock 0s)
+      Tofu  visible  until 3d
+      Zo\u{eb}   visible  until 14d
+    h (clock 0s)
+      Zoe\u{308}  visible  until 14d
+    p (clock 0s)
+      a\u{200c}b  visible  until 14d
+
+    No withdrawn listing reappeared.
+
+    """
+  with_scenario(scenario, () => {
+    expect run_command("run in") == CommandResult { stdout: expected }
+  })
+}

@@ -134,6 +134,47 @@ test "a mistake is reported with its line" {
     == "expected a span such as 14d or 1h30m, up to 100000d, but found -1d"
 }
 
+fn is_unicode_space(code: Int) -> Bool {
+  code is 0xa0 | 0x1680 | 0x2000..=0x200a | 0x202f | 0x205f | 0x3000
+}
+
+test "a name is refused for having a space exactly when it has a Unicode space" {
+  for code in 0x80..=0xffff {
+    character = Char.of(u32(code)) else continue
+    expected = if is_unicode_space(code) {
+      "a name can't have a space in it"
+    } else if character.is_unsafe_to_print() {
+      "a name can't have control characters"
+    } else {
+      "nothing"
+    }
+
+    expect problem_with("nodes c{character}d") == expected
+  }
+}
+
+test "every line that names a node or an animal refuses a space, anywhere in the name" {
+  line = each(
+    "nodes c ?",
+    "post a ?",
+    "post ? Tofu",
+    "renew a ?",
+    "relist a ?",
+    "return a ?",
+    "adopt a ?",
+    "drop a ?",
+    "replay a ?",
+    "link a ?",
+    "cut ? b",
+    "clock ? 1s",
+    "crash ?",
+    "restart ?",
+  )
+  name = each("\u{a0}", "\u{2003}Rex", "b\u{202f}", "Rex\u{3000}3d")
+  expect problem_with(line.replace("?", name)) == "a name can't have a space in it"
+  expect problem_with("show # {name}") == "nothing"
+}
+
 test "a file from Windows is read, with its byte-order mark and line endings" {
   expect parse("\u{feff}nodes a\r\ncrash a\r\n") == parse("nodes a\ncrash a\n")
 }

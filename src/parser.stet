@@ -107,11 +107,18 @@ table usage(command: Str) -> Str? {
 }
 
 fn Parser.node(self, name: Str) -> NodeId {
-  @nodes.position(name) else fail Problem { text: "no earlier line declares the node {name}" }
+  @nodes.position(name) else {
+    refuse_spaces(name)
+    fail Problem { text: "no earlier line declares the node {name}" }
+  }
 }
 
 fn Parser.animal(self, name: Str) -> Text {
-  if not @animals.has(name) { fail Problem { text: "no earlier line posts {name}" } }
+  if not @animals.has(name) {
+    refuse_spaces(name)
+    fail Problem { text: "no earlier line posts {name}" }
+  }
+
   name
 }
 
@@ -120,7 +127,16 @@ fn add_name(edit names: Set<Text>, name: Str, kind: Str) {
     fail Problem { text: "a name can't have control characters" }
   }
 
+  refuse_spaces(name)
   if not names.add(name) { fail Problem { text: "there's already {kind} named {name}" } }
+}
+
+// A pasted no-break space looks like the gap between two words, but doesn't split them. Unicode's
+// line breaks count as control characters here.
+fn refuse_spaces(name: Str) {
+  if name.chars.any(c => c.is_space() and not c.is_unsafe_to_print()) {
+    fail Problem { text: "a name can't have a space in it" }
+  }
 }
 
 fn read_span(word: Str) -> Span {

@@ -4,6 +4,7 @@ import server/scenarios { CommandResult, run_command, write_file }
 const adoption: [u8] = embed "../scenarios/adoption.txt"
 const broken_clock: [u8] = embed "../scenarios/broken-clock.txt"
 const late_messages: [u8] = embed "../scenarios/late-messages.txt"
+const readme: [u8] = embed "../README.md"
 
 // Runs a test's commands on a machine whose file "in" holds the scenario.
 fn with_scenario(text: [u8], scene: fn()) {
@@ -1665,5 +1666,33 @@ test "a comment can have any space in it, and names are compared exactly" with s
     """
   with_scenario(scenario, () => {
     expect run_command("run in") == CommandResult { stdout: expected }
+  })
+}
+
+// The lines of README.md that run the program.
+fn readme_examples() -> List<Text> {
+  text = readme.utf8() else panic("README.md isn't UTF-8")
+  var examples = List<Text>()
+  for line in text.lines() {
+    if line.starts_with("    tmp/main ") { examples.push(line) }
+  }
+
+  examples
+}
+
+// Runs such a line as a shell would, and returns what its last command did.
+fn run_example(line: Str) -> CommandResult {
+  var output = CommandResult {}
+  for command in line.cut('#').0.split('|') {
+    output = run_command(command.trim().trim_prefix("tmp/main "), input: output.stdout)
+  }
+
+  output
+}
+
+test "README.md's example of broken clocks shows a reappearance" with scenarios {
+  examples = readme_examples().filter(line => line.contains("--broken-clocks"))
+  with_scenario("", () => {
+    expect run_example(examples[0]).stdout.contains("AGAIN, AFTER ITS WITHDRAWAL")
   })
 }

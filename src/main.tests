@@ -1696,3 +1696,14 @@ test "README.md's example of broken clocks shows a reappearance" with scenarios 
     expect run_example(examples[0]).stdout.contains("AGAIN, AFTER ITS WITHDRAWAL")
   })
 }
+
+test "each of README.md's examples runs, and has a reappearance exactly if it says so"
+    with scenarios {
+  example = each(readme_examples())
+  with_scenario("", () => {
+    write_file("scenarios/adoption.txt", adoption)
+    write_file("scenarios/broken-clock.txt", broken_clock)
+    write_file("scenarios/late-messages.txt", late_messages)
+    expect run_example(example).exit_code == if example.contains("reappears") { 1 } else { 0 }
+  })
+}

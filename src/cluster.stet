@@ -894,6 +894,17 @@ pub fn Cluster.deliver(edit self, at: NodeId, message: Record) -> Receipt {
     }
   }
 
+  // So no site has lost a live listing that it should be showing.
+  prove every other, site in @sites {
+    every listing in site.seen_live.keys() {
+      if has_good_clocks(sites_before, site, listing.id) and @now + site.skew < listing.expires {
+        has_heard_or_later(site, listing) or holds_or_later(site.node, listing)
+      }
+    }
+  } by {
+    cases other == at
+  }
+
   // Each poster's latest version is the same, and still limits all of that animal's records.
   prove every other, site in @sites {
     site.has_kept_time == sites_before[other].has_kept_time and every id: AnimalId {

@@ -60,21 +60,6 @@ pub type Cluster {
     }
   }
 
-  // A live listing that has reached a node is shown there until it expires, the node hears of its
-  // withdrawal or a later listing's, a later listing displaces it or it's dropped, if that node's
-  // clock and the poster's have been good.
-  claim every site in @sites {
-    every listing in site.seen_live.keys() {
-      if site.has_kept_time
-          and listing.id.poster < @sites.size
-          and @sites[listing.id.poster].has_kept_time
-          and @now + site.skew < listing.expires
-          and not has_heard_or_later(site, listing) {
-        holds_or_later(site.node, listing)
-      }
-    }
-  }
-
   // Whatever its clock does, a node has no listing of a dropped animal to show until one arrives.
   claim every site in @sites {
     every id in site.dropped.keys() { lacks_listing(site.node, id) }
@@ -171,7 +156,7 @@ pub type Cluster {
     }
   }
 
-  // The rest says why the first two claims and the public proofs below go on holding.
+  // The rest says why the first claim and the public proofs below go on holding.
   claim every at, site in @sites { site.node.id == at and site.node.policy == @policy }
   claim every site in @sites {
     if site.has_kept_time { -@policy.clock_error <= site.skew <= @policy.clock_error }
@@ -372,6 +357,21 @@ pub proof fn withdrawn_listings_stay_down(cluster: Cluster, at: NodeId, heard: L
       and held.listing.number <= heard.1
       and held.status is :listed {
     cluster.now + site.skew >= held.listing.expires
+  }
+}
+
+// A live listing that has reached a node is shown there until it expires, the node hears of its
+// withdrawal or a later listing's, a later listing displaces it or it's dropped, if that node's
+// clock and the poster's have been good.
+pub proof fn live_listings_stay_up(cluster: Cluster, at: NodeId, listing: Listing) {
+  require at < cluster.sites.size
+
+  spec site = cluster.sites[at]
+  claim if site.seen_live.has(listing)
+      and has_good_clocks(cluster.sites, site, listing.id)
+      and cluster.now + site.skew < listing.expires
+      and not has_heard_or_later(site, listing) {
+    holds_or_later(site.node, listing)
   }
 }
 
@@ -892,17 +892,6 @@ pub fn Cluster.deliver(edit self, at: NodeId, message: Record) -> Receipt {
       issued_before.has(held)
         and (held.status is :listed or has_heard(sites_before[at], held.listing))
     }
-  }
-
-  // So no site has lost a live listing that it should be showing.
-  prove every other, site in @sites {
-    every listing in site.seen_live.keys() {
-      if has_good_clocks(sites_before, site, listing.id) and @now + site.skew < listing.expires {
-        has_heard_or_later(site, listing) or holds_or_later(site.node, listing)
-      }
-    }
-  } by {
-    cases other == at
   }
 
   // Each poster's latest version is the same, and still limits all of that animal's records.

@@ -55,3 +55,83 @@ test "a step that breaks the rules is refused with its reason, and the run goes 
     """
   expect_report(scenario, expected)
 }
+
+test "a listing can't be renewed as it expires, but shows again if a clock goes back"
+    with scenarios {
+  scenario = """
+    nodes shelter partner
+    link shelter partner
+    post shelter Rex 1d
+    wait 1d
+    renew shelter Rex
+    clock partner -1h
+    show
+    wait 3h
+    """
+  expected = """
+    Listings last up to 14d, with up to 3 renewals. Clocks may be off by 1h.
+
+              0s  shelter  posts Rex, to show until 1d
+              0s  partner  gets Rex's listing from shelter, to show until 1d
+              1d  shelter  stops showing Rex: it has expired
+              1d  partner  stops showing Rex: it has expired
+              1d  shelter  can't renew Rex: the listing has expired
+              1d  partner  shows Rex again: its clock went back
+    --- At 1d ---
+    shelter (clock 1d)
+      Rex  expired  forget at 1d2h = expiry 1d + 2 x clock error 1h
+    partner (clock 23h)
+      Rex  visible  until 1d
+
+            1d1h  partner  stops showing Rex: it has expired
+            1d2h  shelter  forgets Rex's listing
+            1d3h  partner  forgets Rex's listing
+    --- At 1d3h ---
+    shelter (clock 1d3h)
+      nothing
+    partner (clock 1d2h)
+      nothing
+
+    No withdrawn listing reappeared.
+
+    """
+  expect_report(scenario, expected)
+}
+
+test "a renewal by a fast clock is ignored until good clocks could explain its expiry"
+    with scenarios {
+  scenario = """
+    nodes shelter partner
+    link shelter partner
+    post shelter Rex
+    wait 13d
+    clock shelter +3h
+    renew shelter Rex
+    clock shelter 0s
+    wait 59m59s
+    replay partner Rex
+    wait 1s
+    replay partner Rex
+    """
+  expected = """
+    Listings last up to 14d, with up to 3 renewals. Clocks may be off by 1h.
+
+              0s  shelter  posts Rex, to show until 14d
+              0s  partner  gets Rex's listing from shelter, to show until 14d
+             13d  shelter  renews Rex, to show until 27d3h
+             13d  partner  ignores Rex's renewal 1 from shelter: it would outlast the longest lifetime
+       13d59m59s  partner  ignores Rex's listing from a replay: it knows that already
+       13d59m59s  partner  ignores Rex's renewal 1 from a replay: it would outlast the longest lifetime
+           13d1h  partner  ignores Rex's listing from a replay: it knows that already
+           13d1h  partner  gets Rex's renewal 1 from a replay, to show until 27d3h
+    --- At 13d1h ---
+    shelter (clock 13d1h, which has broken its limit)
+      Rex  visible  until 27d3h
+    partner (clock 13d1h)
+      Rex  visible  until 27d3h
+
+    No withdrawn listing reappeared.
+
+    """
+  expect_report(scenario, expected)
+}

@@ -382,3 +382,80 @@ test "a note withdraws a return up to twice the clock error after it, and no lat
     """
   expect_report(scenario, expected)
 }
+
+test "a poster whose clock jumped ahead loses its listing, and can only list it again"
+    with scenarios {
+  scenario = """
+    nodes shelter partner
+    link shelter partner
+    post shelter Rex
+    wait 1d
+    clock shelter +20d
+    clock shelter 0s
+    restart partner
+    renew shelter Rex
+    adopt shelter Rex
+    relist shelter Rex
+    """
+  expected = """
+    Listings last up to 14d, with up to 3 renewals. Clocks may be off by 1h.
+
+              0s  shelter  posts Rex, to show until 14d
+              0s  partner  gets Rex's listing from shelter, to show until 14d
+              1d  shelter  stops showing Rex: it has expired
+              1d  shelter  forgets Rex's listing
+              1d  shelter  ignores Rex's listing from partner: the listing is its own
+              1d  shelter  can't renew Rex: it has no such listing
+              1d  shelter  can't withdraw Rex: it has no such listing
+              1d  shelter  relists Rex (2), to show until 15d
+              1d  partner  gets Rex (2)'s listing from shelter, to show until 15d
+    --- At 1d ---
+    shelter (clock 1d, which has broken its limit)
+      Rex (2)  visible  until 15d
+    partner (clock 1d)
+      Rex (2)  visible  until 15d
+
+    No withdrawn listing reappeared.
+
+    """
+  expect_report(scenario, expected)
+}
+
+test "an adoption that's recorded after a return ends the new stay" with scenarios {
+  scenario = """
+    nodes shelter partner
+    link shelter partner
+    post shelter Rex
+    adopt shelter Rex
+    wait 3d
+    return shelter Rex
+    wait 1d
+    adopt partner Rex
+    relist shelter Rex
+    """
+  expected = """
+    Listings last up to 14d, with up to 3 renewals. Clocks may be off by 1h.
+
+              0s  shelter  posts Rex, to show until 14d
+              0s  partner  gets Rex's listing from shelter, to show until 14d
+              0s  shelter  withdraws Rex, to remember until 14d2h
+              0s  partner  gets Rex's withdrawal from shelter, to remember until 14d2h
+              3d  shelter  relists Rex (2) after its return, to show until 17d
+              3d  partner  gets Rex (2)'s listing from shelter, to show until 17d
+              4d  partner  withdraws Rex (2), to remember until 59d2h
+              4d  partner  notes Rex's adoption, to remember until 60d4h
+              4d  shelter  confirms Rex (2)'s unconfirmed withdrawal from partner, to remember until 17d2h
+              4d  partner  gets Rex (2)'s withdrawal from shelter, to remember until 17d2h
+              4d  shelter  can't relist Rex: the listing was withdrawn
+    --- At 4d ---
+    shelter (clock 4d)
+      Rex (2)  withdrawn  forget at 17d2h = expiry 17d + 2 x clock error 1h
+    partner (clock 4d)
+      Rex      noted      forget at 60d4h = clock 4d + lifetime 14d + 3 renewals x 14d + 4 x clock error 1h
+      Rex (2)  withdrawn  forget at 17d2h = expiry 17d + 2 x clock error 1h
+
+    No withdrawn listing reappeared.
+
+    """
+  expect_report(scenario, expected)
+}

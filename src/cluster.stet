@@ -2,7 +2,7 @@
 // who has heard what. Any record that a node ever made can be delivered to any node, at any time
 // and any number of times, so this covers whatever a network might do.
 import ./node {
-  Entry, Node, Receipt, differs_only_at, is_fair_adoption, is_fair_drop, is_fair_relisting,
+  Adoption, Node, Receipt, differs_only_at, is_fair_adoption, is_fair_drop, is_fair_relisting,
   is_fair_renewal, is_known_adopted,
 }
 import ./records {
@@ -685,7 +685,7 @@ pub fn Cluster.relist(
   record
 }
 
-pub fn Cluster.adopt(edit self, at: NodeId, id: AnimalId, animal: Str) -> Entry {
+pub fn Cluster.adopt(edit self, at: NodeId, id: AnimalId, animal: Str) -> Adoption {
   // A note only outlasts a listing that has been posted already.
   require id.poster < @sites.size, @sites[id.poster].node.histories.has(id)
 
@@ -721,8 +721,8 @@ pub fn Cluster.adopt(edit self, at: NodeId, id: AnimalId, animal: Str) -> Entry 
   prove every record in @issued { record.listing.id != id or record.listing.number <= made }
 
   @sites[at].told_adopted[id] = made
-  entry = @sites[at].node.adopt(id, animal, clock)
-  if entry.record is some(withdrawal) {
+  adoption = @sites[at].node.adopt(id, animal, clock)
+  if adoption.withdrawal is some(withdrawal) {
     @issued.add(withdrawal)
     @sites[at].hear(withdrawal)
   }
@@ -745,7 +745,7 @@ pub fn Cluster.adopt(edit self, at: NodeId, id: AnimalId, animal: Str) -> Entry 
   proof stays_settled(@policy, old @issued, @issued)
 
   @adopted = proof_only(@adopted.with_entry(id, @now))
-  entry
+  adoption
 }
 
 pub fn Cluster.drop_listing(edit self, at: NodeId, id: AnimalId) -> Listing {

@@ -16,8 +16,8 @@ fn comes_back(seed: Int, max_skew: Int) -> Bool {
       2 | 3 => cluster.set_skew(at, rng.between(-max_skew, max_skew))
       4 => sent.push(cluster.renew(0, biscuit, rng.between(1, 4))) catch _ { continue }
       5 => {
-        entry = cluster.adopt(at, biscuit, "Biscuit") catch _ { continue }
-        if entry.record is some(withdrawal) { sent.push(withdrawal) }
+        adoption = cluster.adopt(at, biscuit, "Biscuit") catch _ { continue }
+        if adoption.withdrawal is some(withdrawal) { sent.push(withdrawal) }
         has_heard[at] = true
       }
       else => {

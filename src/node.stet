@@ -105,8 +105,9 @@ pub table Ignored | reason: Str {
 
 pub type Receipt = stored(Record) | ignored(Ignored)
 
-// What a node keeps or discards when it does as its operator asked.
-pub data Entry { record: Record?, note: Note? = none, dropped: Listing? = none }
+// What recording an adoption makes: a withdrawal if the node held the listing, and a note unless
+// it's the poster.
+pub data Adoption { withdrawal: Record?, note: Note? }
 
 // Whether a node has to accept a renewal: it's the poster, the listing is live and has a renewal
 // left, and the span is within the longest lifetime and moves the expiry later.
@@ -293,19 +294,19 @@ pub fn Node.relist(
 
 // Records an adoption. It works on a listing that has just expired too, since a node with a slower
 // clock may still be showing it. Any node but the poster also makes a note, in place of its last.
-pub fn Node.adopt(edit self, id: AnimalId, animal: Str, clock: Time) -> Entry {
+pub fn Node.adopt(edit self, id: AnimalId, animal: Str, clock: Time) -> Adoption {
   claim succeeds == is_fair_adoption(old self, id)
   claim if fails { identical(self, old self) } else { differs_only_at(old self, self, id) }
 
   // Only the poster can say that a version is the last.
   claim if succeeds {
     if old @records.get(id) is some(held) and held.status is :listed {
-      result.record is some(record)
+      result.withdrawal is some(record)
         and record.listing == held.listing
         and record.status == (if id.poster == @id { :confirmed } else { :reported })
         and @records.get(id) == record
     } else {
-      result.record is none and identical(@records, old @records)
+      result.withdrawal is none and identical(@records, old @records)
     }
   }
 
@@ -316,10 +317,10 @@ pub fn Node.adopt(edit self, id: AnimalId, animal: Str, clock: Time) -> Entry {
 
   if id.poster == @id {
     listing = @open_listing(id)
-    return Entry { record: @withdraw(listing) }
+    return Adoption { withdrawal: @withdraw(listing), note: none }
   }
 
-  record: Record? = if @records.get(id) is some(held) and held.status is :listed {
+  withdrawal: Record? = if @records.get(id) is some(held) and held.status is :listed {
     @withdraw(held.listing)
   } else {
     none
@@ -327,7 +328,7 @@ pub fn Node.adopt(edit self, id: AnimalId, animal: Str, clock: Time) -> Entry {
 
   note = Note { id, animal, made_at: clock }
   @notes[id] = note
-  Entry { record, note }
+  Adoption { withdrawal, note }
 }
 
 // Discards this node's copy of another's listing, whether it's showing or has expired.

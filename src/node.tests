@@ -12,7 +12,7 @@ fn posted() -> (Node, Record) {
 
 // Records an adoption at a node that's expected to hold the listing.
 fn Node.withdrawal_of(edit self, id: AnimalId) -> Record {
-  @adopt(id, "Biscuit", 0).record else panic("it only made a note")
+  @adopt(id, "Biscuit", 0).withdrawal else panic("it only made a note")
 }
 
 test "a listing shows until it expires" {
@@ -56,7 +56,7 @@ test "a node notes the adoption of a listing that it has never seen, and the las
   var mirror = Node(1, policy)
   for clock in each<List<Int>>([day], [0, day], [2 * day, day]) {
     note = Note { id: biscuit, animal: "Biscuit", made_at: clock }
-    expect mirror.adopt(biscuit, "Biscuit", clock) == Entry { record: none, note }
+    expect mirror.adopt(biscuit, "Biscuit", clock) == Adoption { withdrawal: none, note }
   }
 
   expect mirror.forget_note_if_due(biscuit, 43 * day + 4 * hour - 1) is none

@@ -2,7 +2,7 @@
 import sorted { SortedSet }
 import ./cluster { Cluster }
 import ./network { Network }
-import ./node { Entry, Receipt, Refusal }
+import ./node { Receipt, Refusal }
 import ./records { Listing, ListingId, AnimalId, NodeId, Note, Policy, Record, Renewals }
 import ./scenario { Action, Replayed, Step }
 import ./times { Time }
@@ -87,37 +87,51 @@ pub fn Simulation.run(edit self, step: Step) -> List<Event> {
 
 fn Simulation.act(edit self, at: NodeId, action: Action) {
   if not @is_up(at) { return @log(at, :was_down(action)) }
-  entry = @carry_out(at, action) catch refusal { return @log(at, :refused(action, refusal)) }
-  if entry.record is some(record) {
-    @ids[record.listing.animal] = record.listing.id
-    @log(at, :acted(record))
-    @spread(at, record, skip: none)
-  }
+  @carry_out(at, action) catch refusal { @log(at, :refused(action, refusal)) }
+}
 
-  if entry.note is some(note) {
+fn Simulation.carry_out(edit self, at: NodeId, action: Action) {
+  match action {
+    :post(animal, lifetime) => {
+      record = @cluster.post(at, animal, lifetime)
+      @ids[animal] = record.listing.id
+      @announce(at, record)
+    }
+    :renew(animal, lifetime) => {
+      record = @cluster.renew(at, @id_of(animal), lifetime)
+      @announce(at, record)
+    }
+    :relist(animal, lifetime, kind) => {
+      record = @cluster.relist(at, @id_of(animal), lifetime, kind)
+      @announce(at, record)
+    }
+    :adopt(animal) => @adopt(at, animal)
+    :drop(animal) => @drop_listing(at, animal)
+  }
+}
+
+// Reports a record that a node has made at its operator's request, and tells its peers.
+fn Simulation.announce(edit self, at: NodeId, record: Record) {
+  @log(at, :acted(record))
+  @spread(at, record, skip: none)
+}
+
+fn Simulation.adopt(edit self, at: NodeId, animal: Str) {
+  adoption = @cluster.adopt(at, @id_of(animal), animal)
+  if adoption.withdrawal is some(withdrawal) { @announce(at, withdrawal) }
+  if adoption.note is some(note) {
     @log(at, :noted(note))
     if not @cluster.sites[at].node.records.has(note.id) { @catch_up_on(at, note.id) }
     @set_timer(at, note.id, @cluster.policy.forget_note_at(note))
     @run_timers(at)
   }
-
-  if entry.dropped is some(listing) {
-    @log(at, :dropped(listing))
-    @hosts[at].showing.swap_remove(listing.id)
-    _ = @hosts[at].hidden.remove((listing.expires, listing.id))
-  }
 }
 
-fn Simulation.carry_out(edit self, at: NodeId, action: Action) -> Entry {
-  match action {
-    :post(animal, lifetime) => Entry { record: @cluster.post(at, animal, lifetime) }
-    :renew(animal, lifetime) => Entry { record: @cluster.renew(at, @id_of(animal), lifetime) }
-    :relist(animal, lifetime, kind) => Entry {
-      record: @cluster.relist(at, @id_of(animal), lifetime, kind),
-    }
-    :adopt(animal) => @cluster.adopt(at, @id_of(animal), animal)
-    :drop(animal) => Entry { record: none, dropped: @cluster.drop_listing(at, @id_of(animal)) }
-  }
+fn Simulation.drop_listing(edit self, at: NodeId, animal: Str) {
+  listing = @cluster.drop_listing(at, @id_of(animal))
+  @log(at, :dropped(listing))
+  @hosts[at].showing.swap_remove(listing.id)
+  _ = @hosts[at].hidden.remove((listing.expires, listing.id))
 }
 
 fn Simulation.id_of(self, animal: Str) -> AnimalId { @ids.get(animal) else fail Refusal.unknown }

@@ -13,6 +13,9 @@ pub data History {
   is_adopted: Bool = false,  // It has held a withdrawal of the animal's current stay.
 }
 
+// A withdrawn listing to keep out, along with all earlier ones, until the clock reads `due`.
+pub data Mark { listing: ListingId, due: Time }
+
 pub type Node {
   pub readonly id: NodeId,
   pub readonly policy: Policy,
@@ -76,9 +79,7 @@ pub type Node {
   claim every entry in @marks_in_order.entries() { @marks.has(entry.key) }
 
   // Only a message makes a mark, and only its deadline ends it.
-  claim every method except [receive, mark, store, withdraw, forget_mark_if_due] {
-    identical(@marks, old @marks)
-  }
+  claim every method except [receive, forget_mark_if_due] { identical(@marks, old @marks) }
 
 // Why a node won't do what its operator asked.
 pub table Refusal  | reason: Str {
@@ -458,37 +459,95 @@ pub fn Node.receive(edit self, message: Record, clock: Time) -> Receipt {
     :ignored(_) => identical(self, old self)
   }
 
-  if message.is_withdrawal()
-      and @records.get(message.listing.id) is some(current)
-      and current.listing.number > message.listing.number {
-    later = copy current
-    @mark(message, later.listing)
-
-    // The animal was listed again by a poster that hadn't heard of its adoption.
-    if later.status is :listed and message.ends_stay_of(later.listing) {
-      return :stored(@withdraw(later.listing))
-    }
+  receipt = @judge(message, clock)
+  new_mark = @mark_for(message, receipt)
+  if receipt is :stored(record) { @store(record) }
+  if new_mark is some(mark) {
+    @marks[mark.listing] = mark.due
+    _ = @marks_in_order.put(mark.listing, ())
   }
 
-  if @objection(message, clock) is some(reason) { return :ignored(reason) }
+  receipt
+}
 
-  // Once the poster hears of an adoption it stops renewing, and by saying which version was its
-  // last, it lets everyone forget sooner.
-  if message.listing.id.poster == @id
-      and @records.get(message.listing.id) is some(own)
-      and own.status is :listed
-      and own.listing.number == message.listing.number {
-    return :stored(@withdraw(own.listing))
+// What to do with a message. The first rule that applies decides, here and in the functions that
+// this ends in.
+fn Node.judge(self, message: Record, clock: Time) -> Receipt {
+  // A record of an earlier listing than the message's counts for nothing here.
+  if @records.get(message.listing.id) is some(held)
+      and held.listing.number >= message.listing.number {
+    if held.listing.number > message.listing.number { return @judge_earlier(message, held) }
+    if held.is_withdrawal() and not message.is_withdrawal() { return :ignored(:withdrawn) }
+    if not message.supersedes(held) { return :ignored(:old_news) }
+    if message.status != held.status { return @judge_new_status(message, held) }
+  }
+
+  if message.is_withdrawal() {
+    @judge_withdrawal(message, clock)
+  } else {
+    @judge_listing(message.listing, clock)
+  }
+}
+
+// A message about an earlier listing matters only if it shows that the held one was made by a
+// poster that hadn't heard of the animal's adoption.
+fn Node.judge_earlier(self, message: Record, held: Record) -> Receipt {
+  if held.status is :listed and message.ends_stay_of(held.listing) {
+    :stored(@withdrawal_of(held.listing))
+  } else {
+    :ignored(:relisted)
+  }
+}
+
+// A withdrawal that ends the held listing, or confirms the held withdrawal, counts even if it's due
+// to be forgotten. Once the poster hears of an adoption it stops renewing, and by saying which
+// version was its last, it lets everyone forget sooner.
+fn Node.judge_new_status(self, withdrawal: Record, held: Record) -> Receipt {
+  if held.status is :listed and held.listing.id.poster == @id {
+    :stored(@withdrawal_of(held.listing))
+  } else {
+    :stored(withdrawal)
+  }
+}
+
+// Any other withdrawal is kept unless it's due. One that replaced an earlier renewal's just to be
+// forgotten would leave the node with nothing, to take the older as news again.
+fn Node.judge_withdrawal(self, withdrawal: Record, clock: Time) -> Receipt {
+  if clock >= @policy.forget_at(withdrawal) { :ignored(:outlived) } else { :stored(withdrawal) }
+}
+
+fn Node.judge_listing(self, listing: Listing, clock: Time) -> Receipt {
+  // A poster that took an old version back could renew it, and so get its renewals twice.
+  if listing.id.poster == @id { return :ignored(:own_listing) }
+  if clock >= listing.expires { return :ignored(:expired) }
+  if listing.expires > clock + @policy.lifetime + @policy.clock_spread() {
+    return :ignored(:too_long)
   }
 
   // Other nodes may be showing this listing, and a withdrawal of it will tell them.
-  if not message.is_withdrawal() and @knows_adopted(message.listing) {
-    return :stored(@withdraw(message.listing))
+  if @knows_adopted(listing) { return :stored(@withdrawal_of(listing)) }
+  if @has_mark_over(listing) { return :ignored(:withdrawn) }
+  :stored(Record { listing, status: :listed })
+}
+
+// The mark that a message calls for: of its own listing, if it's a withdrawal that finds a later
+// listing's record, or else of the withdrawal that it replaces.
+fn Node.mark_for(self, message: Record, receipt: Receipt) -> Mark? {
+  held = try @records.get(message.listing.id)
+  if message.listing.number < held.listing.number {
+    @new_mark(message, later: held.listing)
+  } else if held.listing.number < message.listing.number and receipt is :stored(_) {
+    @new_mark(held, later: message.listing)
+  } else {
+    none
   }
+}
 
-  if not message.is_withdrawal() and @has_mark_over(message.listing) { return :ignored(:withdrawn) }
-
-  :stored(@store(message))
+// A poster needs no marks, since it never takes its own listing back.
+fn Node.new_mark(self, earlier: Record, later: Listing) -> Mark? {
+  listing = (earlier.listing.id, earlier.listing.number)
+  if not earlier.is_withdrawal() or later.id.poster == @id or @marks.has(listing) { return none }
+  Mark { listing, due: @policy.forget_mark_at(earlier, later) }
 }
 
 // Forgets an animal's record if its time has come, and returns whether it did. It's safe to call
@@ -548,37 +607,6 @@ pub fn Node.would_share(self, record: Record, clock: Time) -> Bool {
   if record.is_withdrawal() { clock < @policy.forget_at(record) } else { record.is_visible(clock) }
 }
 
-fn Node.objection(self, message: Record, clock: Time) -> Ignored? {
-  held = @records.get(message.listing.id)
-  if held is some(record) and record.listing.number > message.listing.number { return :relisted }
-
-  // A record of an earlier listing counts for nothing here.
-  is_held = held?.listing.number == message.listing.number
-  if is_held and held is some(record) and not message.supersedes(record) {
-    return if record.is_withdrawal() and not message.is_withdrawal() {
-      :withdrawn
-    } else {
-      :old_news
-    }
-  }
-
-  // Even a withdrawal that's due to be forgotten ends a listing, or confirms another. But one that
-  // only replaced its like would leave the node with nothing, to take the older as news again.
-  if message.is_withdrawal() {
-    changes_status = is_held and held?.status != message.status
-    return if not changes_status and clock >= @policy.forget_at(message) { :outlived } else { none }
-  }
-
-  // A poster that took an old version back could renew it, and so get its renewals twice.
-  if message.listing.id.poster == @id { return :own_listing }
-  if clock >= message.listing.expires { return :expired }
-  if message.listing.expires > clock + @policy.lifetime + @policy.clock_spread() {
-    return :too_long
-  }
-
-  none
-}
-
 // Whether a withdrawal or a note here speaks for a listing that has just arrived.
 fn Node.knows_adopted(self, listing: Listing) -> Bool {
   (@records.get(listing.id) is some(held) and held.ends_stay_of(listing))
@@ -616,40 +644,28 @@ fn Node.publish(edit self, take listing: Listing) -> Record {
   record
 }
 
-fn Node.withdraw(edit self, take listing: Listing) -> Record {
+fn Node.withdrawal_of(self, take listing: Listing) -> Record {
   status: Status = if listing.id.poster == @id { :confirmed } else { :reported }
-  @store(Record { listing, status })
+  Record { listing, status }
 }
 
-fn Node.store(edit self, take record: Record) -> Record {
+fn Node.withdraw(edit self, take listing: Listing) -> Record {
+  withdrawal = @withdrawal_of(listing)
+  @store(withdrawal)
+  withdrawal
+}
+
+fn Node.store(edit self, take record: Record) {
   proved require record.is_withdrawal() or record.listing.id.poster != @id
   proved require record.is_withdrawal() or not is_under_mark(@marks, record.listing)
   proved require if not record.is_withdrawal() and @notes.get(record.listing.id) is some(note) {
     not is_covered(@policy, note, record.listing.stay)
   }
 
-  if edit @histories.get(record.listing.id) is some(history)
-      and record.ends_stay_of(history.latest) {
+  id = record.listing.id
+  if edit @histories.get(id) is some(history) and record.ends_stay_of(history.latest) {
     history.is_adopted = true
   }
 
-  if @records.put(record.listing.id, record) is some(replaced)
-      and replaced.is_withdrawal()
-      and replaced.listing.number < record.listing.number {
-    @mark(replaced, record.listing)
-  }
-
-  record
-}
-
-// A poster needs no marks, since it never takes its own listing back.
-fn Node.mark(edit self, withdrawal: Record, later: Listing) {
-  proved require @records.get(withdrawal.listing.id) is some(held)
-    and held.listing.number > withdrawal.listing.number
-
-  listing = (withdrawal.listing.id, withdrawal.listing.number)
-  if withdrawal.listing.id.poster != @id and not @marks.has(listing) {
-    @marks[listing] = @policy.forget_mark_at(withdrawal, later)
-    _ = @marks_in_order.put(listing, ())
-  }
+  @records[id] = record
 }

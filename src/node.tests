@@ -11,7 +11,7 @@ fn posted() -> (Node, Record) {
 }
 
 // Records an adoption at a node that's expected to hold the listing.
-fn Node.withdrawal_of(edit self, id: AnimalId) -> Record {
+fn Node.adopt_held(edit self, id: AnimalId) -> Record {
   @adopt(id, "Biscuit", 0).withdrawal else panic("it only made a note")
 }
 
@@ -43,9 +43,9 @@ test "a renewal can't revive a listing or shorten it" {
 
 test "a withdrawal is final, and doesn't cover another post" {
   var shelter = posted().0
-  expect shelter.withdrawal_of(biscuit).status == :confirmed
+  expect shelter.adopt_held(biscuit).status == :confirmed
   expect shelter.renew(biscuit, 14 * day, day) fails :withdrawn
-  expect shelter.withdrawal_of(biscuit) fails :withdrawn
+  expect shelter.adopt_held(biscuit) fails :withdrawn
 
   again = shelter.post("Biscuit", 14 * day, day)
   expect shelter.shows(again.listing.id, day)
@@ -100,13 +100,13 @@ test "a listing is refused only if no two good clocks explain its expiry" {
 
 test "a withdrawal can overtake its listing" {
   var (shelter, listed) = posted()
-  var mirror = mirror_with(shelter.withdrawal_of(biscuit))
+  var mirror = mirror_with(shelter.adopt_held(biscuit))
   expect mirror.receive(listed, day) == :ignored(:withdrawn)
 }
 
 test "after a withdrawal is forgotten, a clock can jump back by twice its error" {
   var (shelter, listed) = posted()
-  withdrawal = shelter.withdrawal_of(biscuit)
+  withdrawal = shelter.adopt_held(biscuit)
   var mirror = mirror_with(withdrawal)
   expect not mirror.forget_if_due(biscuit, 14 * day + 2 * hour - 1)
   expect mirror.forget_if_due(biscuit, 14 * day + 2 * hour)
@@ -118,7 +118,7 @@ test "after a withdrawal is forgotten, a clock can jump back by twice its error"
 test "a poster confirms a mirror's withdrawal with its last version" {
   var (shelter, listed) = posted()
   var mirror = mirror_with(listed)
-  report = mirror.withdrawal_of(biscuit)
+  report = mirror.adopt_held(biscuit)
   renewed = shelter.renew(biscuit, 14 * day, 10 * day)
   expect mirror.receive(renewed, 20 * day) == :ignored(:withdrawn)
 

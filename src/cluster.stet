@@ -2,7 +2,7 @@
 // who has heard what. Any record that a node ever made can be delivered to any node, at any time
 // and any number of times, so this covers whatever a network might do.
 import ./node {
-  Adoption, Node, Receipt, differs_only_at, is_fair_adoption, is_fair_drop, is_fair_relisting,
+  Adoption, Arrival, Node, differs_only_at, is_fair_adoption, is_fair_drop, is_fair_relisting,
   is_fair_renewal, is_known_adopted,
 }
 import ./records {
@@ -773,7 +773,7 @@ pub fn Cluster.drop_listing(edit self, at: NodeId, id: AnimalId) -> Listing {
   listing
 }
 
-pub fn Cluster.deliver(edit self, at: NodeId, message: Record) -> Receipt {
+pub fn Cluster.deliver(edit self, at: NodeId, message: Record) -> Arrival {
   require @issued.has(message)  // The network doesn't forge messages.
 
   claim if message.status is not :listed { has_heard(@sites[at], message.listing) }
@@ -798,7 +798,8 @@ pub fn Cluster.deliver(edit self, at: NodeId, message: Record) -> Receipt {
   spec before = @sites[at].node
   spec sites_before = @sites
   spec issued_before = @issued
-  receipt = @sites[at].node.receive(message, clock)
+  arrival = @sites[at].node.receive(message, clock)
+  receipt = arrival.receipt
 
   // A new mark is for the message or the record that it met, so the lemma above settles it.
   prove every listing, due in @sites[at].node.marks {
@@ -1010,7 +1011,7 @@ pub fn Cluster.deliver(edit self, at: NodeId, message: Record) -> Receipt {
     prove every other, site in sites_before { @sites[other].has_kept_time and site.has_kept_time }
   }
 
-  receipt
+  arrival
 }
 
 pub fn Cluster.forget_if_due(edit self, at: NodeId, id: AnimalId) -> Bool {

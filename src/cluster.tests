@@ -23,7 +23,7 @@ fn comes_back(seed: Int, max_skew: Int) -> Bool {
       else => {
         message = sent[rng.below(sent.size)]
         if message.status is not :listed { has_heard[at] = true }
-        if cluster.deliver(at, message) is :stored(record) { sent.push_unique(record) }
+        if cluster.deliver(at, message).receipt is :stored(record) { sent.push_unique(record) }
       }
     }
 

@@ -106,6 +106,9 @@ pub table Ignored | reason: Str {
 
 pub type Receipt = stored(Record) | ignored(Ignored)
 
+// All that came of a message. The caller has to ask the node to forget a new mark once it's due.
+pub data Arrival { receipt: Receipt, new_mark: Mark? }
+
 // What recording an adoption makes: a withdrawal if the node held the listing, and a note unless
 // it's the poster.
 pub data Adoption { withdrawal: Record?, note: Note? }
@@ -351,7 +354,7 @@ pub fn Node.drop_listing(edit self, id: AnimalId) -> Listing {
   listing
 }
 
-pub fn Node.receive(edit self, message: Record, clock: Time) -> Receipt {
+pub fn Node.receive(edit self, message: Record, clock: Time) -> Arrival {
   spec id = message.listing.id
   spec held = old @records.get(id)
   spec policy = old @policy
@@ -375,51 +378,52 @@ pub fn Node.receive(edit self, message: Record, clock: Time) -> Receipt {
   // Another node's live listing is shown, unless it's known to be adopted, marked or out of date.
   claim if would_show and not is_adopted {
     if is_marked {
-      result is :ignored(:withdrawn)
+      result.receipt is :ignored(:withdrawn)
     } else {
-      @shows(id, clock) and result == :stored(message)
+      @shows(id, clock) and result.receipt == :stored(message)
     }
   }
 
   // If it's known to be adopted it's withdrawn instead, and any other listing is ignored.
   claim if would_show and is_adopted {
-    result == :stored(Record { listing: message.listing, status: :reported })
+    result.receipt == :stored(Record { listing: message.listing, status: :reported })
   }
 
-  claim if message.status is :listed and not would_show { result is :ignored(_) }
+  claim if message.status is :listed and not would_show { result.receipt is :ignored(_) }
 
   // A withdrawal takes its listing down, however late it comes and whatever the clock says. A
   // poster answers with its own last version, which replaces any unconfirmed one.
   claim if message.status is not :listed and not (is_earlier or is_later) and held is some(record) {
     match record.status {
-      :listed if is_own => result == :stored(Record { listing: record.listing, status: :confirmed })
-      :listed => result == :stored(message)
-      :reported if message.status is :confirmed => result == :stored(message)
-      :reported if message.listing.renewals > record.listing.renewals => result
+      :listed if is_own =>
+        result.receipt == :stored(Record { listing: record.listing, status: :confirmed })
+      :listed => result.receipt == :stored(message)
+      :reported if message.status is :confirmed => result.receipt == :stored(message)
+      :reported if message.listing.renewals > record.listing.renewals => result.receipt
         == (if clock < deadline(policy, message) { :stored(message) } else { :ignored(:outlived) })
-      else => result == :stored(message) or result is :ignored(_)
+      else => result.receipt == :stored(message) or result.receipt is :ignored(_)
     }
   }
 
   // It takes down a later listing of the same stay too. Nothing else that's earlier has any effect.
   claim if is_earlier and held is some(record) {
     if message.status is not :listed and record.status is :listed and is_same_stay {
-      result is :stored(kept)
+      result.receipt is :stored(kept)
         and kept.listing == record.listing
         and kept.status == (if is_own { :confirmed } else { :reported })
     } else {
-      result is :ignored(:relisted)
+      result.receipt is :ignored(:relisted)
     }
   }
 
   // One that has overtaken its listing is remembered, unless it's already due to be forgotten.
   claim if message.status is not :listed and is_later {
-    result
+    result.receipt
       == (if clock < deadline(policy, message) { :stored(message) } else { :ignored(:outlived) })
   }
 
   // Nothing is withdrawn except on a withdrawal of the same stay, or a note that covers it.
-  claim if result is :stored(record) and record.status is not :listed {
+  claim if result.receipt is :stored(record) and record.status is not :listed {
     (message.status is not :listed or is_adopted)
       and (record.listing.number == message.listing.number
         or record.listing.stay == message.listing.stay)
@@ -431,7 +435,7 @@ pub fn Node.receive(edit self, message: Record, clock: Time) -> Receipt {
     @histories.get(other)?.latest == (old @histories).get(other)?.latest
   }
 
-  claim if result is :stored(record) {
+  claim if result.receipt is :stored(record) {
     record.listing == message.listing or (held is some(own) and record.listing == own.listing)
   }
 
@@ -444,15 +448,24 @@ pub fn Node.receive(edit self, message: Record, clock: Time) -> Receipt {
       @marks.get(listing) is some(due) and due == mark_deadline(policy, message, record.listing)
     } else if held is some(record)
         and gives_way(record, message, listing)
-        and result is :stored(_) {
+        and result.receipt is :stored(_) {
       @marks.get(listing) is some(due) and due == mark_deadline(policy, record, message.listing)
     } else {
       not @marks.has(listing)
     }
   }
 
+  // The caller is told of a mark exactly when it's new.
+  claim if result.new_mark is some(mark) {
+    not (old @marks).has(mark.listing) and @marks.get(mark.listing) == mark.due
+  }
+
+  claim every listing: ListingId {
+    result.new_mark?.listing == listing or @marks.get(listing) == (old @marks).get(listing)
+  }
+
   // The receipt is true, and other listings are left alone.
-  claim match result {
+  claim match result.receipt {
     :stored(record) => @records.get(id) == record and differs_only_at(old self, self, id)
     :ignored(_) if is_earlier and message.status is not :listed =>
       identical(self, Node { ..old self, marks: @marks, marks_in_order: @marks_in_order })
@@ -467,7 +480,7 @@ pub fn Node.receive(edit self, message: Record, clock: Time) -> Receipt {
     _ = @marks_in_order.put(mark.listing, ())
   }
 
-  receipt
+  Arrival { receipt, new_mark }
 }
 
 // What to do with a message. The first rule that applies decides, here and in the functions that

@@ -65,15 +65,15 @@ test "a node notes the adoption of a listing that it has never seen, and the las
 
 fn mirror_with(record: Record) -> Node {
   var mirror = Node(1, policy)
-  expect mirror.receive(record, 0) == :stored(record)
+  expect mirror.receive(record, 0).receipt == :stored(record)
   mirror
 }
 
 test "a listing that arrives late keeps its expiry" {
   listed = posted().1
   var mirror = Node(1, policy)
-  expect mirror.receive(listed, 14 * day) == :ignored(:expired)
-  expect mirror.receive(listed, 14 * day - 1) == :stored(listed)
+  expect mirror.receive(listed, 14 * day).receipt == :ignored(:expired)
+  expect mirror.receive(listed, 14 * day - 1).receipt == :stored(listed)
   expect not mirror.shows(biscuit, 14 * day)
   expect not mirror.would_share(listed, 14 * day)
 }
@@ -87,21 +87,21 @@ test "an old version doesn't replace a renewal" {
   var (shelter, listed) = posted()
   var mirror = mirror_with(listed)
   renewed = shelter.renew(biscuit, 14 * day, day)
-  expect mirror.receive(renewed, day) == :stored(renewed)
-  expect mirror.receive(listed, day) == :ignored(:old_news)
+  expect mirror.receive(renewed, day).receipt == :stored(renewed)
+  expect mirror.receive(listed, day).receipt == :ignored(:old_news)
 }
 
 test "a listing is refused only if no two good clocks explain its expiry" {
   listed = posted().1
   var mirror = Node(1, policy)
-  expect mirror.receive(listed, -2 * hour - 1) == :ignored(:too_long)
-  expect mirror.receive(listed, -2 * hour) == :stored(listed)
+  expect mirror.receive(listed, -2 * hour - 1).receipt == :ignored(:too_long)
+  expect mirror.receive(listed, -2 * hour).receipt == :stored(listed)
 }
 
 test "a withdrawal can overtake its listing" {
   var (shelter, listed) = posted()
   var mirror = mirror_with(shelter.adopt_held(biscuit))
-  expect mirror.receive(listed, day) == :ignored(:withdrawn)
+  expect mirror.receive(listed, day).receipt == :ignored(:withdrawn)
 }
 
 test "after a withdrawal is forgotten, a clock can jump back by twice its error" {
@@ -110,8 +110,8 @@ test "after a withdrawal is forgotten, a clock can jump back by twice its error"
   var mirror = mirror_with(withdrawal)
   expect not mirror.forget_if_due(biscuit, 14 * day + 2 * hour - 1)
   expect mirror.forget_if_due(biscuit, 14 * day + 2 * hour)
-  expect mirror.receive(listed, 14 * day) == :ignored(:expired)
-  expect mirror.receive(withdrawal, 14 * day + 2 * hour) == :ignored(:outlived)
+  expect mirror.receive(listed, 14 * day).receipt == :ignored(:expired)
+  expect mirror.receive(withdrawal, 14 * day + 2 * hour).receipt == :ignored(:outlived)
   expect mirror.records.is_empty()
 }
 
@@ -120,12 +120,12 @@ test "a poster confirms a mirror's withdrawal with its last version" {
   var mirror = mirror_with(listed)
   report = mirror.adopt_held(biscuit)
   renewed = shelter.renew(biscuit, 14 * day, 10 * day)
-  expect mirror.receive(renewed, 20 * day) == :ignored(:withdrawn)
+  expect mirror.receive(renewed, 20 * day).receipt == :ignored(:withdrawn)
 
   confirmation = Record { listing: renewed.listing, status: :confirmed }
-  expect shelter.receive(report, 20 * day) == :stored(confirmation)
+  expect shelter.receive(report, 20 * day).receipt == :stored(confirmation)
   expect not mirror.forget_if_due(biscuit, 30 * day)
-  expect mirror.receive(confirmation, 30 * day) == :stored(confirmation)
+  expect mirror.receive(confirmation, 30 * day).receipt == :stored(confirmation)
   expect mirror.forget_if_due(biscuit, 30 * day)
 }
 
@@ -133,13 +133,25 @@ test "a renewal's unconfirmed withdrawal replaces an older one, unless it's alre
   var (shelter, listed) = posted()
   var mirror = mirror_with(Record { ..listed, status: :reported })
   newer = Record { ..shelter.renew(biscuit, 14 * day, day), status: :reported }
-  expect mirror.receive(newer, 29 * day + 2 * hour) == :ignored(:outlived)
-  expect mirror.receive(newer, 29 * day + 2 * hour - 1) == :stored(newer)
+  expect mirror.receive(newer, 29 * day + 2 * hour).receipt == :ignored(:outlived)
+  expect mirror.receive(newer, 29 * day + 2 * hour - 1).receipt == :stored(newer)
 }
 
 test "a poster never takes its own listing back, whatever its clock says" {
   var (shelter, listed) = posted()
   expect shelter.forget_if_due(biscuit, 15 * day)
-  expect shelter.receive(listed, day) == :ignored(:own_listing)
+  expect shelter.receive(listed, day).receipt == :ignored(:own_listing)
   expect shelter.adopt(biscuit, "Biscuit", day) fails :unknown
+}
+
+test "a node tells its caller of a mark once, whichever of the withdrawal and the return came first" {
+  var shelter = posted().0
+  withdrawal = shelter.adopt_held(biscuit)
+  returned = shelter.relist(biscuit, 14 * day, :new_stay, day)
+  (first, second) = each((withdrawal, returned), (returned, withdrawal))
+  var mirror = Node(1, policy)
+  expect mirror.receive(first, day).new_mark is none
+  expect mirror.receive(second, day).new_mark
+    == Mark { listing: (biscuit, 1), due: 14 * day + 2 * hour }
+  expect mirror.receive(withdrawal, day).new_mark is none
 }

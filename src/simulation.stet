@@ -2,7 +2,7 @@
 import sorted { SortedSet }
 import ./cluster { Cluster }
 import ./network { Network }
-import ./node { Receipt, Refusal }
+import ./node { Arrival, Mark, Receipt, Refusal }
 import ./records { Listing, ListingId, AnimalId, NodeId, Note, Policy, Record, Renewals }
 import ./scenario { Action, Replayed, Step }
 import ./times { Time }
@@ -180,14 +180,9 @@ fn Simulation.offer(edit self, from: NodeId, to: NodeId, record: Record) {
 
 fn Simulation.deliver(edit self, to: NodeId, message: Record, from: NodeId?) {
   if not @is_up(to) { return @log(to, :missed(message, from)) }
-  mark_count = @cluster.sites[to].node.marks.size
-  receipt = @cluster.deliver(to, message)
+  Arrival { receipt, new_mark } = @cluster.deliver(to, message)
   @log(to, :received(message, from, receipt))
-
-  // A delivery makes at most one mark, which goes at the end of the map.
-  if @cluster.sites[to].node.marks.size > mark_count {
-    @set_mark_timer(to, @cluster.sites[to].node.marks.key_at(mark_count))
-  }
+  if new_mark is some(mark) { @set_mark_timer(to, mark) }
 
   // A withdrawal that the node has just made is news even to the sender.
   if receipt is :stored(record) {
@@ -294,8 +289,8 @@ fn Simulation.set_timer(edit self, at: NodeId, id: AnimalId, due: Time) {
   @hosts[at].timers.push(Timer { due, id }, is_due_first)
 }
 
-fn Simulation.set_mark_timer(edit self, at: NodeId, listing: ListingId) {
-  timer = (@cluster.sites[at].node.marks[listing], listing)
+fn Simulation.set_mark_timer(edit self, at: NodeId, mark: Mark) {
+  timer = (mark.due, mark.listing)
   @hosts[at].mark_timers.push(timer, (a, b) => a < b)
   if @hosts[at].mark_timers.peek() == timer { @run_timers(at) }
 }

@@ -230,8 +230,10 @@ pub type Cluster {
 
   // A mark comes from a withdrawal that the node heard of, and lasts as long as one of those two.
   claim every site in @sites {
-    every listing, due in site.node.marks {
-      site.heard_withdrawn.has(listing) and is_settled_by(@policy, @issued, listing, due)
+    every listing: ListingId {
+      if site.node.marks.get(listing) is some(due) {
+        site.heard_withdrawn.has(listing) and is_settled_by(@policy, @issued, listing, due)
+      }
     }
   }
 
@@ -802,15 +804,20 @@ pub fn Cluster.deliver(edit self, at: NodeId, message: Record) -> Arrival {
   receipt = arrival.receipt
 
   // A new mark is for the message or the record that it met, so the lemma above settles it.
-  prove every listing, due in @sites[at].node.marks {
-    is_settled_by(@policy, issued_before, listing, due)
+  prove every listing: ListingId {
+    if @sites[at].node.marks.get(listing) is some(due) {
+      is_settled_by(@policy, issued_before, listing, due)
+    }
   } by {
     cases before.marks.has(listing)
   }
 
-  prove every listing, _ in @sites[at].node.marks {
-    sites_before[at].heard_withdrawn.has(listing)
-      or (message.status is not :listed and listing == (message.listing.id, message.listing.number))
+  prove every listing: ListingId {
+    if @sites[at].node.marks.has(listing) {
+      sites_before[at].heard_withdrawn.has(listing)
+        or (message.status is not :listed
+          and listing == (message.listing.id, message.listing.number))
+    }
   } by {
     cases before.marks.has(listing)
   }
@@ -972,8 +979,11 @@ pub fn Cluster.deliver(edit self, at: NodeId, message: Record) -> Arrival {
   }
 
   // So each mark has been heard of and is settled, and all that's heard of is kept out or settled.
-  prove every listing, due in @sites[at].node.marks {
-    @sites[at].heard_withdrawn.has(listing) and is_settled_by(@policy, issued_before, listing, due)
+  prove every listing: ListingId {
+    if @sites[at].node.marks.get(listing) is some(due) {
+      @sites[at].heard_withdrawn.has(listing)
+        and is_settled_by(@policy, issued_before, listing, due)
+    }
   }
 
   prove every heard in @sites[at].heard_withdrawn {
@@ -997,8 +1007,10 @@ pub fn Cluster.deliver(edit self, at: NodeId, message: Record) -> Arrival {
   }
 
   prove every other, site in @sites {
-    every listing, due in site.node.marks {
-      site.heard_withdrawn.has(listing) and is_settled_by(@policy, issued_before, listing, due)
+    every listing: ListingId {
+      if site.node.marks.get(listing) is some(due) {
+        site.heard_withdrawn.has(listing) and is_settled_by(@policy, issued_before, listing, due)
+      }
     }
   } by {
     cases other == at

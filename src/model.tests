@@ -1,6 +1,7 @@
 // A slow, plain version of the simulation, written from README.md and NOTES.md. It has no timers:
 // every node looks at every record each second. It must share no code with what it checks.
 import random
+import ./listing_map { as_map }
 import ./node { Receipt, Refusal }
 import ./records { Listing, AnimalId, NodeId, Note, Policy, Record, Renewals }
 import ./scenario { Action, Step }
@@ -435,7 +436,7 @@ test "the simulation agrees with a plain model, event for event" (seed: Int) {
       expect Set.of(simulation.cluster.sites[at].node.records.values())
         == Set.of(site.held.values())
       expect Set.of(simulation.cluster.sites[at].node.notes.values()) == Set.of(site.notes.values())
-      expect simulation.cluster.sites[at].node.marks
+      expect as_map(simulation.cluster.sites[at].node.marks)
         == Map.of_pairs(site.marks.map((key, due) => ((model.ids[key.0], key.1), due)))
     }
   }

@@ -1,6 +1,6 @@
 // The rules that each node follows. A node never sees the true time, only its own clock, which the
 // caller passes in. The caller has to save the node after each change, before it sends anything.
-import sorted { SortedMap }
+import ./listing_map { ListingMap }
 import ./records {
   Listing, ListingId, AnimalId, NodeId, Note, Policy, Record, Relisting, Status, Stay, deadline,
   is_covered, mark_deadline, note_deadline,
@@ -26,8 +26,7 @@ pub type Node {
 
   // The listings whose withdrawals gave way to a later listing's record, and when to forget each.
   // That record keeps out these and all earlier listings, and the marks do so if it's dropped.
-  pub readonly marks: Map<ListingId, Time> = Map(),
-  marks_in_order: SortedMap<ListingId, ()> = SortedMap(),  // One animal can have thousands.
+  pub readonly marks: ListingMap<Time> = ListingMap(),
 }
   claim every id, record in @records { record.listing.id == id }
 
@@ -70,13 +69,10 @@ pub type Node {
   }
 
   // A poster has no marks, and no listing is left unwithdrawn beside a mark that covers it.
-  claim every listing, _ in @marks { listing.0.poster != @id }
+  claim every listing: ListingId { listing.0.poster != @id or not @marks.has(listing) }
   claim every _, held in @records {
-    held.status is not :listed or not is_under_mark(@marks, held.listing)
+    held.status is not :listed or not @marks.reaches(held.listing)
   }
-  claim @marks_in_order.is_valid()
-  claim every listing, _ in @marks { @marks_in_order.has(listing) }
-  claim every entry in @marks_in_order.entries() { @marks.has(entry.key) }
 
   // Only a message makes a mark, and only its deadline ends it.
   claim every method except [receive, forget_mark_if_due] { identical(@marks, old @marks) }
@@ -159,11 +155,6 @@ pub spec fn is_known_adopted(node: Node, listing: Listing) -> Bool {
 
 spec fn holds_withdrawal(records: Map<AnimalId, Record>, id: AnimalId, stay: Stay) -> Bool {
   records.get(id) is some(held) and held.status is not :listed and held.listing.stay == stay
-}
-
-// Whether a listing is marked, or a later listing of its animal is.
-spec fn is_under_mark(marks: Map<ListingId, Time>, listing: Listing) -> Bool {
-  any marked, _ in marks { marked.0 == listing.id and marked.1 >= listing.number }
 }
 
 // Whether a record is this listing's withdrawal, and the other is about a later listing.
@@ -373,7 +364,7 @@ pub fn Node.receive(edit self, message: Record, clock: Time) -> Arrival {
   spec would_show = is_live and (is_later or is_renewal) and not is_own
   spec is_same_stay = held is some(record) and record.listing.stay == message.listing.stay
   spec is_adopted = is_known_adopted(old self, message.listing)
-  spec is_marked = is_under_mark(old @marks, message.listing)
+  spec is_marked = (old @marks).reaches(message.listing)
 
   // Another node's live listing is shown, unless it's known to be adopted, marked or out of date.
   claim if would_show and not is_adopted {
@@ -468,18 +459,14 @@ pub fn Node.receive(edit self, message: Record, clock: Time) -> Arrival {
   claim match result.receipt {
     :stored(record) => @records.get(id) == record and differs_only_at(old self, self, id)
     :ignored(_) if is_earlier and message.status is not :listed =>
-      identical(self, Node { ..old self, marks: @marks, marks_in_order: @marks_in_order })
+      identical(self, Node { ..old self, marks: @marks })
     :ignored(_) => identical(self, old self)
   }
 
   receipt = @judge(message, clock)
   new_mark = @mark_for(message, receipt)
   if receipt is :stored(record) { @store(record) }
-  if new_mark is some(mark) {
-    @marks[mark.listing] = mark.due
-    _ = @marks_in_order.put(mark.listing, ())
-  }
-
+  if new_mark is some(mark) { @marks.put(mark.listing, mark.due) }
   Arrival { receipt, new_mark }
 }
 
@@ -539,7 +526,7 @@ fn Node.judge_listing(self, listing: Listing, clock: Time) -> Receipt {
 
   // Other nodes may be showing this listing, and a withdrawal of it will tell them.
   if @knows_adopted(listing) { return :stored(@withdrawal_of(listing)) }
-  if @has_mark_over(listing) { return :ignored(:withdrawn) }
+  if @marks.has_this_or_later(listing) { return :ignored(:withdrawn) }
   :stored(Record { listing, status: :listed })
 }
 
@@ -596,7 +583,7 @@ pub fn Node.forget_note_if_due(edit self, id: AnimalId, clock: Time) -> Note? {
 
 // Forgets a listing's mark if its time has come.
 pub fn Node.forget_mark_if_due(edit self, listing: ListingId, clock: Time) {
-  claim identical(self, Node { ..old self, marks: @marks, marks_in_order: @marks_in_order })
+  claim identical(self, Node { ..old self, marks: @marks })
   claim every other: ListingId {
     if other == listing and (old @marks).get(other) is some(due) and clock >= due {
       not @marks.has(other)
@@ -605,10 +592,7 @@ pub fn Node.forget_mark_if_due(edit self, listing: ListingId, clock: Time) {
     }
   }
 
-  if @marks.get(listing) is some(due) and clock >= due {
-    @marks.swap_remove(listing)
-    _ = @marks_in_order.remove(listing)
-  }
+  if @marks.get(listing) is some(due) and clock >= due { @marks.remove(listing) }
 }
 
 // Whether a record is still worth passing along.
@@ -624,13 +608,6 @@ pub fn Node.would_share(self, record: Record, clock: Time) -> Bool {
 fn Node.knows_adopted(self, listing: Listing) -> Bool {
   (@records.get(listing.id) is some(held) and held.ends_stay_of(listing))
     or (@notes.get(listing.id) is some(note) and @policy.note_covers(note, listing.stay))
-}
-
-fn Node.has_mark_over(self, listing: Listing) -> Bool {
-  claim result == is_under_mark(@marks, listing)
-
-  var marks = @marks_in_order.iter().at_least((listing.id, listing.number))
-  marks.next() is some(first) and first.key.0 == listing.id
 }
 
 fn Node.expiry_after(self, lifetime: Span, clock: Time) -> Time {
@@ -670,7 +647,7 @@ fn Node.withdraw(edit self, take listing: Listing) -> Record {
 
 fn Node.store(edit self, take record: Record) {
   proved require record.is_withdrawal() or record.listing.id.poster != @id
-  proved require record.is_withdrawal() or not is_under_mark(@marks, record.listing)
+  proved require record.is_withdrawal() or not @marks.reaches(record.listing)
   proved require if not record.is_withdrawal() and @notes.get(record.listing.id) is some(note) {
     not is_covered(@policy, note, record.listing.stay)
   }

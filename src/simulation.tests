@@ -1,4 +1,5 @@
 // Worked examples on a few nodes. The random searches are in searches.tests.
+import ./listing_map { as_map }
 import ./records { Relisting, Status }
 import ./times { day, hour }
 
@@ -207,7 +208,7 @@ test "once its mark is forgotten, a listing comes back only if the clock is beyo
     :clock(2, -hour - excess),
     :replay(2, "Biscuit", :listings),
   ])
-  expect simulation.cluster.sites[2].node.marks.size == early
+  expect as_map(simulation.cluster.sites[2].node.marks).size == early
   expect events.any(event => event.what is :reappeared(_)) == (early == 0 and excess == 1)
 }
 

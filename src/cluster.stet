@@ -1,6 +1,7 @@
 // All the nodes together, with what only an observer knows: the true time, each clock's error, and
 // who has heard what. Any record that a node ever made can be delivered to any node, at any time
 // and any number of times, so this covers whatever a network might do.
+import ./listing_map { ListingMap }
 import ./node {
   Adoption, Arrival, Node, differs_only_at, is_fair_adoption, is_fair_drop, is_fair_relisting,
   is_fair_renewal, is_known_adopted,
@@ -19,8 +20,7 @@ pub data Site {
   node: Node,
   skew: Skew = 0,
   has_kept_time: Bool = true,  // Its clock has always been within the policy's error.
-  heard_withdrawn: Set<ListingId> = Set(),
-  last_withdrawn: Map<AnimalId, Int> = Map(),  // the highest of those numbers, for each animal
+  heard_withdrawn: ListingMap<()> = ListingMap(),  // each withdrawal that it made or received
 
   // How many listings each animal had when its own staff last told it of an adoption, whatever it
   // answered.
@@ -115,7 +115,9 @@ pub type Cluster {
     if record.status is not :listed { @adopted.has(record.listing.id) }
   }
   claim every site in @sites {
-    every heard in site.heard_withdrawn { @adopted.has(heard.0) }
+    every heard: ListingId {
+      if site.heard_withdrawn.has(heard) { @adopted.has(heard.0) }
+    }
   }
   claim every site in @sites {
     every id, _ in site.node.notes { @adopted.has(id) and site.told_adopted.has(id) }
@@ -129,7 +131,9 @@ pub type Cluster {
   }
   claim every method {
     @sites.size == old @sites.size and every at, site in old @sites {
-      every heard in site.heard_withdrawn { @sites[at].heard_withdrawn.has(heard) }
+      every heard: ListingId {
+        if site.heard_withdrawn.has(heard) { @sites[at].heard_withdrawn.has(heard) }
+      }
     }
   }
   claim every method {
@@ -162,16 +166,6 @@ pub type Cluster {
     if site.has_kept_time { -@policy.clock_error <= site.skew <= @policy.clock_error }
   }
 
-  // `last_withdrawn` agrees with `heard_withdrawn`.
-  claim every site in @sites {
-    every id, number in site.last_withdrawn { site.heard_withdrawn.has((id, number)) }
-  }
-  claim every site in @sites {
-    every heard in site.heard_withdrawn {
-      site.last_withdrawn.get(heard.0) is some(number) and heard.1 <= number
-    }
-  }
-
   // The observer knows of no listing that hasn't been made, so a new one starts afresh.
   claim every record in @issued { is_in_history(@sites, record.listing) }
   claim every site in @sites {
@@ -189,11 +183,13 @@ pub type Cluster {
     has_listings(@sites, returned.id, returned.number) and returned.time <= @now
   }
   claim every site in @sites {
-    every heard in site.heard_withdrawn {
-      any record in @issued {
-        record.status is not :listed
-          and record.listing.id == heard.0
-          and record.listing.number == heard.1
+    every heard: ListingId {
+      if site.heard_withdrawn.has(heard) {
+        any record in @issued {
+          record.status is not :listed
+            and record.listing.id == heard.0
+            and record.listing.number == heard.1
+        }
       }
     }
   }
@@ -240,10 +236,12 @@ pub type Cluster {
   // A good clock lets go of a withdrawal and its mark only when that limit has passed on all good
   // clocks.
   claim every site in @sites {
-    every heard in site.heard_withdrawn {
-      if site.has_kept_time {
-        keeps_out(site.node, heard)
-          or is_settled_by(@policy, @issued, heard, @now + @policy.clock_error)
+    every heard: ListingId {
+      if site.heard_withdrawn.has(heard) {
+        if site.has_kept_time {
+          keeps_out(site.node, heard)
+            or is_settled_by(@policy, @issued, heard, @now + @policy.clock_error)
+        }
       }
     }
   }
@@ -405,7 +403,9 @@ pub proof fn a_return_outlives_old_adoptions(cluster: Cluster, returned: Return)
   }
 
   claim every site in cluster.sites {
-    every heard in site.heard_withdrawn { heard.0 != returned.id or heard.1 < returned.number }
+    every heard: ListingId {
+      if site.heard_withdrawn.has(heard) { heard.0 != returned.id or heard.1 < returned.number }
+    }
   }
 }
 
@@ -476,7 +476,7 @@ spec fn has_heard(site: Site, listing: Listing) -> Bool {
 
 // Whether it has made or received that withdrawal, or one of a later listing of the animal.
 spec fn has_heard_or_later(site: Site, listing: Listing) -> Bool {
-  site.last_withdrawn.get(listing.id) is some(number) and listing.number <= number
+  site.heard_withdrawn.reaches(listing)
 }
 
 // Whether a node will show the listing for at least as long as this version says, or else holds a
@@ -552,9 +552,7 @@ spec fn noted_expiry(policy: Policy, note: Note, renewals: Int) -> Int {
 
 fn Site.hear(edit self, record: Record) {
   if record.is_withdrawal() {
-    Listing { id, number, .. } = record.listing
-    @heard_withdrawn.add((id, number))
-    @last_withdrawn[id] = max(@last_withdrawn.get(id) else number, number)
+    @heard_withdrawn.put((record.listing.id, record.listing.number), ())
   }
 }
 
@@ -579,9 +577,9 @@ pub fn Cluster.has_reappeared(self, at: NodeId, id: AnimalId) -> Bool {
   claim if has_good_clocks(@sites, @sites[at], id) { not result }
 
   site = @sites[at]
-  number = site.node.records.get(id)?.listing.number else return false
-  is_adopted = site.told_adopted.get(id) is some(count) and number <= count
-  is_withdrawn = site.last_withdrawn.get(id) is some(last) and number <= last
+  held = site.node.records.get(id) else return false
+  is_adopted = site.told_adopted.get(id) is some(count) and held.listing.number <= count
+  is_withdrawn = site.heard_withdrawn.has_this_or_later(held.listing)
   (is_withdrawn or is_adopted) and site.node.shows(id, @clock(at))
 }
 
@@ -739,9 +737,12 @@ pub fn Cluster.adopt(edit self, at: NodeId, id: AnimalId, animal: Str) -> Adopti
   }
 
   // What was kept out or settled still is, and the new withdrawal keeps its own listing out.
-  prove every heard in @sites[at].heard_withdrawn {
-    keeps_out(@sites[at].node, heard)
-      or ((old @sites[at].heard_withdrawn).has(heard) and not keeps_out(old @sites[at].node, heard))
+  prove every heard: ListingId {
+    if @sites[at].heard_withdrawn.has(heard) {
+      keeps_out(@sites[at].node, heard)
+        or ((old @sites[at].heard_withdrawn).has(heard)
+          and not keeps_out(old @sites[at].node, heard))
+    }
   }
 
   proof stays_settled(@policy, old @issued, @issued)
@@ -866,7 +867,9 @@ pub fn Cluster.deliver(edit self, at: NodeId, message: Record) -> Arrival {
     @sites[at].hear(record)
   }
 
-  prove every heard in @sites[at].heard_withdrawn { @adopted.has(heard.0) }
+  prove every heard: ListingId {
+    if @sites[at].heard_withdrawn.has(heard) { @adopted.has(heard.0) }
+  }
 
   if message.is_visible(clock) {
     prove @issued.has(Record { listing: message.listing, status: :listed })
@@ -986,20 +989,24 @@ pub fn Cluster.deliver(edit self, at: NodeId, message: Record) -> Arrival {
     }
   }
 
-  prove every heard in @sites[at].heard_withdrawn {
-    if @sites[at].has_kept_time {
-      keeps_out(@sites[at].node, heard)
-        or is_settled_by(@policy, issued_before, heard, @now + @policy.clock_error)
+  prove every heard: ListingId {
+    if @sites[at].heard_withdrawn.has(heard) {
+      if @sites[at].has_kept_time {
+        keeps_out(@sites[at].node, heard)
+          or is_settled_by(@policy, issued_before, heard, @now + @policy.clock_error)
+      }
     }
   } by {
     cases sites_before[at].heard_withdrawn.has(heard)
   }
 
   prove every other, site in @sites {
-    every heard in site.heard_withdrawn {
-      if site.has_kept_time {
-        keeps_out(site.node, heard)
-          or is_settled_by(@policy, issued_before, heard, @now + @policy.clock_error)
+    every heard: ListingId {
+      if site.heard_withdrawn.has(heard) {
+        if site.has_kept_time {
+          keeps_out(site.node, heard)
+            or is_settled_by(@policy, issued_before, heard, @now + @policy.clock_error)
+        }
       }
     }
   } by {

@@ -2,7 +2,7 @@
 import sorted { SortedSet }
 import ./cluster { Cluster }
 import ./network { Network }
-import ./node { Arrival, Mark, Receipt, Refusal }
+import ./node { Arrival, Receipt, Refusal }
 import ./records { Listing, ListingId, AnimalId, NodeId, Note, Policy, Record, Renewals }
 import ./scenario { Action, Replayed, Step }
 import ./times { Time }
@@ -23,19 +23,22 @@ pub type Happening =
   | forgot_note(Note)
   | reappeared(Listing)
 
-// A reading of a node's own clock at which to look at a listing again.
-type Timer { due: Time, id: AnimalId }
+// Something to do about an animal when a node's own clock reads `due`. Timers are never canceled,
+// so one can outlive what it was set for.
+type Timer { due: Time, id: AnimalId, chore: Chore }
+
+type Chore =
+  | review  // A listing may have expired, or a record or a note may be due.
+  | forget_mark(number: Int)
+  | forget_passed_on(number: Int, Renewals)
 
 // The machine that a node runs on.
 type Host {
   is_up: Bool = true,
   timers: Heap<Timer> = Heap(),
-  mark_timers: Heap<(Time, ListingId)> = Heap(),
   showing: Map<AnimalId, Int> = Map(),                // the number of each animal's listing
   hidden: SortedSet<(Time, AnimalId)> = SortedSet(),  // expired listings, by their expiry
-
-  // The withdrawals that it has passed on as they were falling due, each until its own deadline.
-  passed_on: SortedSet<(Time, ListingId, Renewals)> = SortedSet(),
+  passed_on: Set<(ListingId, Renewals)> = Set(),      // withdrawals passed on while falling due
 }
 
 pub type Simulation {
@@ -122,7 +125,7 @@ fn Simulation.adopt(edit self, at: NodeId, animal: Str) {
   if adoption.note is some(note) {
     @log(at, :noted(note))
     if not @cluster.sites[at].node.records.has(note.id) { @catch_up_on(at, note.id) }
-    @set_timer(at, note.id, @cluster.policy.forget_note_at(note))
+    @set_timer(at, @cluster.policy.forget_note_at(note), note.id, :review)
     @run_timers(at)
   }
 }
@@ -182,7 +185,11 @@ fn Simulation.deliver(edit self, to: NodeId, message: Record, from: NodeId?) {
   if not @is_up(to) { return @log(to, :missed(message, from)) }
   Arrival { receipt, new_mark } = @cluster.deliver(to, message)
   @log(to, :received(message, from, receipt))
-  if new_mark is some(mark) { @set_mark_timer(to, mark) }
+  if new_mark is some(mark) {
+    (id, number) = mark.listing
+    @set_timer(to, mark.due, id, :forget_mark(number))
+    @run_timers(to)
+  }
 
   // A withdrawal that the node has just made is news even to the sender.
   if receipt is :stored(record) {
@@ -194,7 +201,7 @@ fn Simulation.deliver(edit self, to: NodeId, message: Record, from: NodeId?) {
 fn Simulation.spread(edit self, at: NodeId, record: Record, skip: NodeId?) {
   @pass_on(at, record, skip)
   id = record.listing.id
-  @set_timer(at, id, @cluster.policy.forget_at(record))
+  @set_timer(at, @cluster.policy.forget_at(record), id, :review)
   if record.is_withdrawal() {
     @hosts[at].showing.swap_remove(id)
   } else {
@@ -211,8 +218,8 @@ fn Simulation.pass_on(edit self, at: NodeId, record: Record, skip: NodeId?) {
   Listing { id, number, renewals, .. } = record.listing
   if @cluster.policy.is_falling_due(record, @cluster.clock(at))
       and not @cluster.sites[at].node.marks.has((id, number)) {
-    due = @cluster.policy.forget_at(record)
-    if not @hosts[at].passed_on.add((due, (id, number), renewals)) { return }
+    if not @hosts[at].passed_on.add(((id, number), renewals)) { return }
+    @set_timer(at, @cluster.policy.forget_at(record), id, :forget_passed_on(number, renewals))
   }
 
   for peer in @network.peers(at) {
@@ -221,7 +228,7 @@ fn Simulation.pass_on(edit self, at: NodeId, record: Record, skip: NodeId?) {
 }
 
 fn Simulation.display(edit self, at: NodeId, listing: Listing) {
-  @set_timer(at, listing.id, listing.expires)
+  @set_timer(at, listing.expires, listing.id, :review)
   is_new = @hosts[at].showing.get(listing.id) != listing.number
   @hosts[at].showing[listing.id] = listing.number
   if is_new and @cluster.has_reappeared(at, listing.id) { @log(at, :reappeared(listing)) }
@@ -285,14 +292,8 @@ fn Simulation.next_stop(self, end: Time) -> Time {
   if @alarms.first() is some((time, _)) { min(time, next) } else { next }
 }
 
-fn Simulation.set_timer(edit self, at: NodeId, id: AnimalId, due: Time) {
-  @hosts[at].timers.push(Timer { due, id }, is_due_first)
-}
-
-fn Simulation.set_mark_timer(edit self, at: NodeId, mark: Mark) {
-  timer = (mark.due, mark.listing)
-  @hosts[at].mark_timers.push(timer, (a, b) => a < b)
-  if @hosts[at].mark_timers.peek() == timer { @run_timers(at) }
+fn Simulation.set_timer(edit self, at: NodeId, due: Time, id: AnimalId, chore: Chore) {
+  @hosts[at].timers.push(Timer { due, id, chore }, is_due_first)
 }
 
 // Runs a node's timers that are due, and sets an alarm for the next. This has to follow any change
@@ -301,24 +302,18 @@ fn Simulation.run_timers(edit self, at: NodeId) {
   if not @is_up(at) { return }
   while @hosts[at].timers.peek() is some(timer) and timer.due <= @cluster.clock(at) {
     @hosts[at].timers.pop(is_due_first)
-    @review(at, timer.id)
+    match timer.chore {
+      :review => @review(at, timer.id)
+      :forget_mark(number) => @cluster.forget_mark_if_due(at, (timer.id, number))
+      :forget_passed_on(number, renewals) => {
+        @hosts[at].passed_on.swap_remove(((timer.id, number), renewals))
+      }
+    }
   }
 
-  while @hosts[at].mark_timers.peek() is some((due, listing)) and due <= @cluster.clock(at) {
-    @hosts[at].mark_timers.pop((a, b) => a < b)
-    @cluster.forget_mark_if_due(at, listing)
+  if @hosts[at].timers.peek() is some(next) {
+    _ = @alarms.add((next.due - @cluster.sites[at].skew, at))
   }
-
-  while @hosts[at].passed_on.first() is some((due, _, _)) and due <= @cluster.clock(at) {
-    _ = @hosts[at].passed_on.pop_first()
-  }
-
-  if @hosts[at].next_due() is some(due) { _ = @alarms.add((due - @cluster.sites[at].skew, at)) }
-}
-
-fn Host.next_due(self) -> Time? {
-  (mark_due, _) = @mark_timers.peek() else return @timers.peek()?.due
-  min(mark_due, @timers.peek()?.due else mark_due)
 }
 
 fn is_due_first(a: Timer, b: Timer) -> Bool { (a.due, a.id) < (b.due, b.id) }

@@ -1,4 +1,5 @@
-// Runs a scenario's steps on a cluster and a network, and says what happened.
+// Runs a scenario's steps on a cluster and a network, and says what happened. The rules for what
+// a node sends, and when, are here: passing news on, and catching up.
 import sorted { SortedSet }
 import ./cluster { Cluster }
 import ./network { Network }
@@ -116,7 +117,7 @@ fn Simulation.carry_out(edit self, at: NodeId, action: Action) {
 // Reports a record that a node has made at its operator's request, and tells its peers.
 fn Simulation.announce(edit self, at: NodeId, record: Record) {
   @log(at, :acted(record))
-  @spread(at, record, skip: none)
+  @follow_record(at, record, skip: none)
 }
 
 fn Simulation.adopt(edit self, at: NodeId, animal: Str) {
@@ -193,27 +194,23 @@ fn Simulation.deliver(edit self, to: NodeId, message: Record, from: NodeId?) {
 
   // A withdrawal that the node has just made is news even to the sender.
   if receipt is :stored(record) {
-    @spread(to, record, skip: if record == message { from } else { none })
+    @follow_record(to, record, skip: if record == message { from } else { none })
   }
 }
 
-// Passes on a record that a node has just stored, and sets its timers.
-fn Simulation.spread(edit self, at: NodeId, record: Record, skip: NodeId?) {
+// Does all that follows from a node's storing a record: its peers are told, its site shows the
+// listing or takes it down, and a timer is set to forget it.
+fn Simulation.follow_record(edit self, at: NodeId, record: Record, skip: NodeId?) {
   @pass_on(at, record, skip)
-  id = record.listing.id
-  @set_timer(at, @cluster.policy.forget_at(record), id, :review)
-  if record.is_withdrawal() {
-    @hosts[at].showing.swap_remove(id)
-  } else {
-    @display(at, record.listing)
-  }
-
+  @update_display(at, record)
+  @set_timer(at, @cluster.policy.forget_at(record), record.listing.id, :review)
   @run_timers(at)
 }
 
-// Each time that a node forgets one of a listing's withdrawals, those that last longer are news to
-// it again. They'd multiply if it passed them on each time. But a marked one is only news because
-// of a drop, and a new peer may still be showing its listing.
+// Sends a record to a node's peers, but a withdrawal that's falling due only once. Each time that a
+// node forgets one of a listing's withdrawals, those that last longer are news to it again, and
+// they'd multiply if it passed them on each time. But a marked one is only news because of a drop,
+// and a new peer may still be showing its listing.
 fn Simulation.pass_on(edit self, at: NodeId, record: Record, skip: NodeId?) {
   Listing { id, number, renewals, .. } = record.listing
   if @cluster.policy.is_falling_due(record, @cluster.clock(at))
@@ -224,6 +221,14 @@ fn Simulation.pass_on(edit self, at: NodeId, record: Record, skip: NodeId?) {
 
   for peer in @network.peers(at) {
     if peer != skip { @offer(at, peer, record) }
+  }
+}
+
+fn Simulation.update_display(edit self, at: NodeId, record: Record) {
+  if record.is_withdrawal() {
+    @hosts[at].showing.swap_remove(record.listing.id)
+  } else {
+    @display(at, record.listing)
   }
 }
 

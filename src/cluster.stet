@@ -861,8 +861,8 @@ pub fn Cluster.deliver(edit self, at: NodeId, message: Record) -> Arrival {
     @adopted.has(message.listing.id)
   }
 
-  @sites[at].hear(message)
-  if receipt is :stored(record) {
+  if receipt is not :ignored(:old_news) { @sites[at].hear(message) }
+  if receipt is :stored(record) and record != message {
     @issued.add(record)
     @sites[at].hear(record)
   }
@@ -1033,11 +1033,11 @@ pub fn Cluster.deliver(edit self, at: NodeId, message: Record) -> Arrival {
   arrival
 }
 
-pub fn Cluster.forget_if_due(edit self, at: NodeId, id: AnimalId) -> Bool {
-  claim result
+pub fn Cluster.forget_if_due(edit self, at: NodeId, id: AnimalId) -> Record? {
+  claim (result is not none)
     == (old @sites[at].node.records.get(id) is some(held)
       and @now + @sites[at].skew >= deadline(@policy, held))
-  claim if result { not @sites[at].node.records.has(id) }
+  claim if result is not none { not @sites[at].node.records.has(id) }
 
   clock = @clock(at)
   @sites[at].node.forget_if_due(id, clock)

@@ -45,6 +45,13 @@ pub fn Network.send(edit self, from: NodeId, to: NodeId, record: Record, now: Ti
   @sent_count += 1
 }
 
+pub fn Network.send_to_peers(edit self, from: NodeId, record: Record, skip: NodeId?, now: Time) {
+  for index in 0..@delays[from].size {
+    peer = @delays[from].key_at(index)
+    if peer != skip { @send(from, peer, record, now) }
+  }
+}
+
 pub fn Network.next_arrival(self) -> Time? { @in_flight.peek()?.arrives }
 
 pub fn Network.take_arrived(edit self, now: Time) -> Message? {
@@ -53,7 +60,10 @@ pub fn Network.take_arrived(edit self, now: Time) -> Message? {
   Message { from, to, record: @tape[id].key_at(position) }
 }
 
-// Each different record of an animal that was ever sent, oldest first.
-pub fn Network.carried(self, id: AnimalId) -> List<Record> { @tape.get(id)?.keys() else [] }
+// Each different record of an animal that was ever sent and is wanted, oldest first.
+pub fn Network.carried(self, id: AnimalId, is_wanted: fn(Record) -> Bool) -> List<Record> {
+  taped = @tape.get(id) else return []
+  taped.filter_map(record => if is_wanted(record) { record } else { none })
+}
 
 fn arrives_first(a: Envelope, b: Envelope) -> Bool { (a.arrives, a.number) < (b.arrives, b.number) }

@@ -27,5 +27,6 @@ test "messages that arrive together keep their order, and the tape has each reco
   statuses = [Status.reported, Status.listed, Status.reported, Status.confirmed]
   for status in statuses { network.send(1, 0, biscuit(status), 0) }
   for status in statuses { expect network.take_arrived(0)?.record == biscuit(status) }
-  expect network.carried(id) == [biscuit(:reported), biscuit(:listed), biscuit(:confirmed)]
+  expect network.carried(id, _ => true)
+    == [biscuit(:reported), biscuit(:listed), biscuit(:confirmed)]
 }

@@ -550,20 +550,17 @@ fn Node.new_mark(self, earlier: Record, later: Listing) -> Mark? {
   Mark { listing, due: @policy.forget_mark_at(earlier, later) }
 }
 
-// Forgets an animal's record if its time has come, and returns whether it did. It's safe to call
+// Forgets an animal's record if its time has come, and returns what it forgot. It's safe to call
 // this late, or never.
-pub fn Node.forget_if_due(edit self, id: AnimalId, clock: Time) -> Bool {
-  claim result == (old @records.get(id) is some(held) and clock >= deadline(@policy, held))
-  claim if result {
-    not @records.has(id) and differs_only_at(old self, self, id)
+pub fn Node.forget_if_due(edit self, id: AnimalId, clock: Time) -> Record? {
+  claim if old @records.get(id) is some(held) and clock >= deadline(@policy, held) {
+    result == held and not @records.has(id) and differs_only_at(old self, self, id)
   } else {
-    identical(self, old self)
+    result is none and identical(self, old self)
   }
 
-  record = @records.get(id) else return false
-  if clock < @policy.forget_at(record) { return false }
+  if clock < @policy.forget_at(try @records.get(id)) { return none }
   @records.swap_remove(id)
-  true
 }
 
 // Forgets an animal's note if its time has come, and returns what it forgot.

@@ -108,8 +108,8 @@ test "after a withdrawal is forgotten, a clock can jump back by twice its error"
   var (shelter, listed) = posted()
   withdrawal = shelter.adopt_held(biscuit)
   var mirror = mirror_with(withdrawal)
-  expect not mirror.forget_if_due(biscuit, 14 * day + 2 * hour - 1)
-  expect mirror.forget_if_due(biscuit, 14 * day + 2 * hour)
+  expect mirror.forget_if_due(biscuit, 14 * day + 2 * hour - 1) is none
+  expect mirror.forget_if_due(biscuit, 14 * day + 2 * hour) is not none
   expect mirror.receive(listed, 14 * day).receipt == :ignored(:expired)
   expect mirror.receive(withdrawal, 14 * day + 2 * hour).receipt == :ignored(:outlived)
   expect mirror.records.is_empty()
@@ -124,9 +124,9 @@ test "a poster confirms a mirror's withdrawal with its last version" {
 
   confirmation = Record { listing: renewed.listing, status: :confirmed }
   expect shelter.receive(report, 20 * day).receipt == :stored(confirmation)
-  expect not mirror.forget_if_due(biscuit, 30 * day)
+  expect mirror.forget_if_due(biscuit, 30 * day) is none
   expect mirror.receive(confirmation, 30 * day).receipt == :stored(confirmation)
-  expect mirror.forget_if_due(biscuit, 30 * day)
+  expect mirror.forget_if_due(biscuit, 30 * day) is not none
 }
 
 test "a renewal's unconfirmed withdrawal replaces an older one, unless it's already due" {
@@ -139,7 +139,7 @@ test "a renewal's unconfirmed withdrawal replaces an older one, unless it's alre
 
 test "a poster never takes its own listing back, whatever its clock says" {
   var (shelter, listed) = posted()
-  expect shelter.forget_if_due(biscuit, 15 * day)
+  expect shelter.forget_if_due(biscuit, 15 * day) is not none
   expect shelter.receive(listed, day).receipt == :ignored(:own_listing)
   expect shelter.adopt(biscuit, "Biscuit", day) fails :unknown
 }

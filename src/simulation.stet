@@ -127,7 +127,6 @@ fn Simulation.adopt(edit self, at: NodeId, animal: Str) {
     @log(at, :noted(note))
     if not @cluster.sites[at].node.records.has(note.id) { @catch_up_on(at, note.id) }
     @set_timer(at, @cluster.policy.forget_note_at(note), note.id, :review)
-    @run_timers(at)
   }
 }
 
@@ -148,15 +147,13 @@ fn Simulation.restart(edit self, at: NodeId) {
 
 fn Simulation.replay(edit self, to: NodeId, animal: Str, which: Replayed) {
   id = @ids.get(animal) else return  // Its post was refused, so nothing was ever sent.
-  for record in @network.carried(id) {
-    is_wanted = match which {
-      :everything => true
-      :listings => not record.is_withdrawal()
-      :withdrawals => record.is_withdrawal()
-    }
+  wanted = @network.carried(id, record => match which {
+    :everything => true
+    :listings => not record.is_withdrawal()
+    :withdrawals => record.is_withdrawal()
+  })
 
-    if is_wanted { @deliver(to, record, from: none) }
-  }
+  for record in take wanted { @deliver(to, record, from: none) }
 }
 
 // Two nodes that have just got in touch catch up by sending each other all that's worth sharing.
@@ -182,20 +179,19 @@ fn Simulation.offer(edit self, from: NodeId, to: NodeId, record: Record) {
   }
 }
 
-fn Simulation.deliver(edit self, to: NodeId, message: Record, from: NodeId?) {
+fn Simulation.deliver(edit self, to: NodeId, take message: Record, from: NodeId?) {
   if not @is_up(to) { return @log(to, :missed(message, from)) }
   Arrival { receipt, new_mark } = @cluster.deliver(to, message)
+
+  // A withdrawal that the node has just made is news even to the sender.
+  skip = if receipt is :stored(record) and record == message { from } else { none }
   @log(to, :received(message, from, receipt))
   if new_mark is some(mark) {
     (id, number) = mark.listing
     @set_timer(to, mark.due, id, :forget_mark(number))
-    @run_timers(to)
   }
 
-  // A withdrawal that the node has just made is news even to the sender.
-  if receipt is :stored(record) {
-    @follow_record(to, record, skip: if record == message { from } else { none })
-  }
+  if receipt is :stored(record) { @follow_record(to, record, skip) }
 }
 
 // Does all that follows from a node's storing a record: its peers are told, its site shows the
@@ -204,7 +200,6 @@ fn Simulation.follow_record(edit self, at: NodeId, record: Record, skip: NodeId?
   @pass_on(at, record, skip)
   @update_display(at, record)
   @set_timer(at, @cluster.policy.forget_at(record), record.listing.id, :review)
-  @run_timers(at)
 }
 
 // Sends a record to a node's peers, but a withdrawal that's falling due only once. Each time that a
@@ -219,8 +214,8 @@ fn Simulation.pass_on(edit self, at: NodeId, record: Record, skip: NodeId?) {
     @set_timer(at, @cluster.policy.forget_at(record), id, :forget_passed_on(number, renewals))
   }
 
-  for peer in @network.peers(at) {
-    if peer != skip { @offer(at, peer, record) }
+  if @cluster.sites[at].node.would_share(record, @cluster.clock(at)) {
+    @network.send_to_peers(at, record, skip, @cluster.now)
   }
 }
 
@@ -234,32 +229,32 @@ fn Simulation.update_display(edit self, at: NodeId, record: Record) {
 
 fn Simulation.display(edit self, at: NodeId, listing: Listing) {
   @set_timer(at, listing.expires, listing.id, :review)
-  is_new = @hosts[at].showing.get(listing.id) != listing.number
-  @hosts[at].showing[listing.id] = listing.number
+  is_new = @hosts[at].showing.put(listing.id, listing.number) != listing.number
   if is_new and @cluster.has_reappeared(at, listing.id) { @log(at, :reappeared(listing)) }
 }
 
-// Brings one animal's record, and then its note, up to date with their node's clock.
+// Brings one animal's display, then its record and then its note up to date with the node's clock.
 fn Simulation.review(edit self, at: NodeId, id: AnimalId) {
-  @review_record(at, id)
+  @review_display(at, id)
+  if @cluster.forget_if_due(at, id) is some(record) {
+    _ = @hosts[at].hidden.remove((record.listing.expires, id))
+    @log(at, :forgot(record))
+  }
+
   if @cluster.forget_note_if_due(at, id) is some(note) { @log(at, :forgot_note(note)) }
 }
 
-fn Simulation.review_record(edit self, at: NodeId, id: AnimalId) {
-  record = @cluster.sites[at].node.records.get(id) else return  // An old timer can outlive it.
-  if not @cluster.sites[at].node.shows(id, @cluster.clock(at)) {
+fn Simulation.review_display(edit self, at: NodeId, id: AnimalId) {
+  record = @cluster.sites[at].node.records.get(id) else return
+  if not record.is_visible(@cluster.clock(at)) {
     if @hosts[at].showing.swap_remove(id) is not none {
       _ = @hosts[at].hidden.add((record.listing.expires, id))
       @log(at, :expired(record.listing))
     }
   } else if not @hosts[at].showing.has(id) {
-    @log(at, :unexpired(record.listing))
-    @display(at, record.listing)
-  }
-
-  if @cluster.forget_if_due(at, id) {
-    _ = @hosts[at].hidden.remove((record.listing.expires, id))
-    @log(at, :forgot(record))
+    listing = copy record.listing
+    @log(at, :unexpired(listing))
+    @display(at, listing)
   }
 }
 
@@ -297,8 +292,11 @@ fn Simulation.next_stop(self, end: Time) -> Time {
   if @alarms.first() is some((time, _)) { min(time, next) } else { next }
 }
 
+// A timer that's due already runs at once.
 fn Simulation.set_timer(edit self, at: NodeId, due: Time, id: AnimalId, chore: Chore) {
+  is_next = not (@hosts[at].timers.peek() is some(next) and next.due <= due)
   @hosts[at].timers.push(Timer { due, id, chore }, is_due_first)
+  if is_next { @run_timers(at) }
 }
 
 // Runs a node's timers that are due, and sets an alarm for the next. This has to follow any change

@@ -3,8 +3,8 @@
 // and any number of times, so this covers whatever a network might do.
 import ./listing_map { ListingMap }
 import ./node {
-  Adoption, Arrival, Node, differs_only_at, is_fair_adoption, is_fair_drop, is_fair_relisting,
-  is_fair_renewal, is_known_adopted,
+  Adoption, Arrival, Node, Receipt, differs_only_at, is_fair_adoption, is_fair_drop,
+  is_fair_relisting, is_fair_renewal, is_known_adopted,
 }
 import ./records {
   Listing, ListingId, AnimalId, NodeId, Note, Policy, Record, Relisting, deadline, is_covered,
@@ -338,9 +338,7 @@ pub type Cluster {
       if site.has_kept_time
           and listing.id.poster < @sites.size
           and @sites[listing.id.poster].has_kept_time {
-        has_heard_or_later(site, listing)
-          or holds_or_later(site.node, listing)
-          or listing.expires + @policy.clock_error <= @now
+        accounts_for(site, listing) or listing.expires + @policy.clock_error <= @now
       }
     }
   }
@@ -420,19 +418,40 @@ proof fn known_adoption_is_near(cluster: Cluster, at: NodeId, message: Record) {
   }
 }
 
-// A mark lasts as long as its withdrawal would, or as the later listing's own record would.
-proof fn mark_is_settled(cluster: Cluster, withdrawal: Record, later: Record) {
-  require cluster.issued.has(withdrawal), cluster.issued.has(later)
+// A message can only mark its own listing or that of the record that it meets, and either mark
+// would last long enough.
+proof fn new_mark_is_settled(cluster: Cluster, at: NodeId, message: Record) {
+  require at < cluster.sites.size, cluster.issued.has(message)
 
-  spec listing = withdrawal.listing
-  spec due = mark_deadline(cluster.policy, withdrawal, later.listing)
-  claim if withdrawal.status is not :listed
-      and listing.id == later.listing.id
-      and listing.number < later.listing.number {
-    is_settled_by(cluster.policy, cluster.issued, (listing.id, listing.number), due)
+  claim if cluster.sites[at].node.records.get(message.listing.id) is some(held) {
+    would_settle(cluster, message, held) and would_settle(cluster, held, message)
   }
 
-  prove cluster.issued.has(Record { listing: later.listing, status: :listed })
+  prove cluster.issued.has(Record { listing: message.listing, status: :listed })
+
+  if cluster.sites[at].node.records.get(message.listing.id) is some(held) {
+    prove cluster.issued.has(Record { listing: held.listing, status: :listed })
+  }
+}
+
+// With good clocks, a live listing never lasts too long to be taken. A node can only turn it away
+// as its own, or for a withdrawal or a mark, and then it accounts for that listing already.
+proof fn live_message_is_welcome(cluster: Cluster, at: NodeId, message: Record) {
+  require at < cluster.sites.size, cluster.issued.has(message)
+  require has_good_clocks(cluster.sites, cluster.sites[at], message.listing.id)
+  require cluster.now + cluster.sites[at].skew < message.listing.expires
+
+  spec site = cluster.sites[at]
+  spec listing = message.listing
+  claim listing.expires
+    <= cluster.now + site.skew + cluster.policy.lifetime + 2 * cluster.policy.clock_error
+  claim if listing.id.poster == at or site.node.marks.reaches(listing) {
+    accounts_for(site, listing)
+  }
+
+  claim if site.node.records.get(listing.id) is some(held) {
+    cluster.issued.has(held) and (held.status is :listed or has_heard(site, held.listing))
+  }
 }
 
 // More records never unsettle a listing.
@@ -489,6 +508,11 @@ spec fn holds_or_later(node: Node, listing: Listing) -> Bool {
         and held.listing.expires >= listing.expires))
 }
 
+// Whether a site keeps a listing up, or else has a later listing or a withdrawal as its reason.
+spec fn accounts_for(site: Site, listing: Listing) -> Bool {
+  holds_or_later(site.node, listing) or has_heard_or_later(site, listing)
+}
+
 // Whether a node holds no listing of an animal, and can't make one.
 spec fn lacks_listing(node: Node, id: AnimalId) -> Bool {
   id.poster != node.id and not (node.records.get(id) is some(held) and held.status is :listed)
@@ -539,6 +563,15 @@ spec fn is_settled_by(policy: Policy, issued: Set<Record>, listing: ListingId, c
   }
 }
 
+// Whether the mark would last long enough, if this withdrawal gave way to that later record.
+spec fn would_settle(cluster: Cluster, withdrawal: Record, later: Record) -> Bool {
+  Listing { id, number, .. } = withdrawal.listing
+  due = mark_deadline(cluster.policy, withdrawal, later.listing)
+  if withdrawal.status is not :listed and number < later.listing.number {
+    is_settled_by(cluster.policy, cluster.issued, (id, number), due)
+  }
+}
+
 // The latest that any version of a record's listing can expire, including those not yet made.
 spec fn last_expiry(policy: Policy, record: Record) -> Int {
   if record.status is :confirmed { return record.listing.expires }
@@ -551,9 +584,30 @@ spec fn noted_expiry(policy: Policy, note: Note, renewals: Int) -> Int {
 }
 
 fn Site.hear(edit self, record: Record) {
+  claim identical(self, Site { ..old self, heard_withdrawn: @heard_withdrawn })
+  claim every listing: ListingId {
+    @heard_withdrawn.has(listing)
+      == ((old @heard_withdrawn).has(listing)
+        or (record.status is not :listed and listing == (record.listing.id, record.listing.number)))
+  }
+
+  claim every listing: Listing {
+    if has_heard_or_later(old self, listing) { has_heard_or_later(self, listing) }
+  }
+
   if record.is_withdrawal() {
     @heard_withdrawn.put((record.listing.id, record.listing.number), ())
   }
+}
+
+// Brings the observer's account up to date with a message that has reached the node.
+fn Site.observe(edit self, message: Record, receipt: Receipt, clock: Time) {
+  if receipt is not :ignored(:old_news) { @hear(message) }  // Most messages are duplicates.
+  if message.is_visible(clock) {
+    @seen_live = proof_only(@seen_live.with_key(message.listing))
+  }
+
+  if not message.is_withdrawal() { @dropped = proof_only(@dropped.without(message.listing.id)) }
 }
 
 pub fn Cluster.new(policy: Policy, size: Size) -> Cluster {
@@ -727,11 +781,12 @@ pub fn Cluster.adopt(edit self, at: NodeId, id: AnimalId, animal: Str) -> Adopti
     @sites[at].hear(withdrawal)
   }
 
-  // The only new record is a withdrawal that the site has now heard of.
+  // The only new record is a withdrawal that has been issued, and that the site has now heard of.
   prove every other, held in @sites[at].node.records {
-    (old @sites[at].node.records).get(other) == held or has_heard(@sites[at], held.listing)
+    (old @sites[at].node.records).get(other) == held or adoption.withdrawal == held
   }
 
+  prove every _, held in @sites[at].node.records { @issued.has(held) }
   prove every _, held in @sites[at].node.records {
     held.status is :listed or has_heard(@sites[at], held.listing)
   }
@@ -746,6 +801,12 @@ pub fn Cluster.adopt(edit self, at: NodeId, id: AnimalId, animal: Str) -> Adopti
   }
 
   proof stays_settled(@policy, old @issued, @issued)
+
+  // Any listing that's left unwithdrawn is another animal's.
+  prove every _, held in @sites[at].node.records {
+    held.status is not :listed
+      or (held.listing.id != id and not was_told(old @sites, old @sites[at], held.listing))
+  }
 
   @adopted = proof_only(@adopted.with_entry(id, @now))
   adoption
@@ -793,241 +854,62 @@ pub fn Cluster.deliver(edit self, at: NodeId, message: Record) -> Arrival {
   }
 
   clock = @clock(at)
-
-  proof known_adoption_is_near(self, at, message)
-  spec met = @sites[at].node.records.get(message.listing.id) else message
-  proof mark_is_settled(self, message, met)
-  proof mark_is_settled(self, met, message)
-  spec before = @sites[at].node
-  spec sites_before = @sites
-  spec issued_before = @issued
   arrival = @sites[at].node.receive(message, clock)
-  receipt = arrival.receipt
+  @sites[at].observe(message, arrival.receipt, clock)
 
-  // A new mark is for the message or the record that it met, so the lemma above settles it.
-  prove every listing: ListingId {
-    if @sites[at].node.marks.get(listing) is some(due) {
-      is_settled_by(@policy, issued_before, listing, due)
-    }
-  } by {
-    cases before.marks.has(listing)
-  }
-
-  prove every listing: ListingId {
-    if @sites[at].node.marks.has(listing) {
-      sites_before[at].heard_withdrawn.has(listing)
-        or (message.status is not :listed
-          and listing == (message.listing.id, message.listing.number))
-    }
-  } by {
-    cases before.marks.has(listing)
-  }
-
-  // A delivery makes no note and no new version, and never shortens a listing.
-  prove every id, note in @sites[at].node.notes { before.notes.get(id) == note }
-  prove if receipt is :stored(record) {
-    any earlier in @issued { earlier.listing == record.listing }
-  }
-
-  prove every id, held in before.records {
-    if held.status is :listed
-        and @sites[at].node.records.get(id) is some(kept)
-        and kept.status is :listed {
-      kept.listing.expires >= held.listing.expires
-    }
-  }
-
-  // A new withdrawal comes from another of the same stay, or from a note that covers the stay.
-  prove if all_kept_time(sites_before)
-      and receipt is :stored(record)
-      and record.status is not :listed {
-    began_near_adoption(@policy, @adopted, record.listing)
-  }
-
-  // What was kept out still is, and so is a withdrawal's listing, unless it came too late to
-  // matter.
-  prove every listing: ListingId {
-    if keeps_out(before, listing) { keeps_out(@sites[at].node, listing) }
-  }
-
-  prove if message.status is not :listed {
-    keeps_out(@sites[at].node, (message.listing.id, message.listing.number))
-      or deadline(@policy, message) <= clock
-  }
-
-  // Whatever the node is about to hear of goes back to an adoption.
-  prove if message.status is not :listed
-      or (receipt is :stored(record) and record.status is not :listed) {
-    @adopted.has(message.listing.id)
-  }
-
-  if receipt is not :ignored(:old_news) { @sites[at].hear(message) }
-  if receipt is :stored(record) and record != message {
+  // If the node stored anything but the message, that's a withdrawal that it has just made.
+  if arrival.receipt is :stored(record) and record != message {
     @issued.add(record)
     @sites[at].hear(record)
   }
 
-  prove every heard: ListingId {
-    if @sites[at].heard_withdrawn.has(heard) { @adopted.has(heard.0) }
-  }
+  // That's all that a delivery does. The rest says why each rule survives it.
+  spec before = old @sites[at]
+  spec after = @sites[at]
 
-  if message.is_visible(clock) {
-    prove @issued.has(Record { listing: message.listing, status: :listed })
-    @sites[at].seen_live = proof_only(@sites[at].seen_live.with_key(message.listing))
-  }
-
-  if not message.is_withdrawal() {
-    @sites[at].dropped = proof_only(@sites[at].dropped.without(message.listing.id))
-  }
-
-  // What the node was keeping up stays up unless it's withdrawn, and so does a live message.
-  prove every listing: Listing {
-    if holds_or_later(before, listing) or has_heard_or_later(sites_before[at], listing) {
-      holds_or_later(@sites[at].node, listing) or has_heard_or_later(@sites[at], listing)
-    }
-  }
-
-  prove if message.status is :listed
-      and clock < message.listing.expires
-      and has_good_clocks(sites_before, sites_before[at], message.listing.id) {
-    holds_or_later(@sites[at].node, message.listing)
-      or has_heard_or_later(@sites[at], message.listing)
-  } by {
-    prove message.listing.expires <= clock + @policy.lifetime + 2 * @policy.clock_error
-    prove if message.listing.id.poster == at {
-      holds_or_later(before, message.listing)
-        or has_heard_or_later(sites_before[at], message.listing)
-    }
-
-    prove if before.records.get(message.listing.id) is some(held) {
-      issued_before.has(held)
-        and (held.status is :listed or has_heard(sites_before[at], held.listing))
-    }
-  }
-
-  // Each poster's latest version is the same, and still limits all of that animal's records.
-  prove every other, site in @sites {
-    site.has_kept_time == sites_before[other].has_kept_time and every id: AnimalId {
-      site.node.histories.get(id)?.latest == sites_before[other].node.histories.get(id)?.latest
-    }
-  }
-
-  prove every other, site in @sites {
-    every id, history in site.node.histories {
-      sites_before[other].node.histories.get(id) is some(earlier)
-        and earlier.latest == history.latest
-    }
-  }
-
-  prove every site in @sites {
-    every _, history in site.node.histories {
-      issued_before.has(Record { listing: history.latest, status: :listed })
-    }
-  }
-
-  prove every record in issued_before { is_in_history(@sites, record.listing) }
-
-  // The only new record is the one on the receipt, which has been issued.
-  prove every id, held in @sites[at].node.records {
-    before.records.get(id) == held or receipt == :stored(held)
-  }
-
-  prove every _, held in @sites[at].node.records { @issued.has(held) }
-  prove every other, site in @sites {
-    every _, held in site.node.records { @issued.has(held) }
-  } by {
-    cases other == at
-  }
-
-  prove every listing in @sites[at].seen_live.keys() {
-    issued_before.has(Record { listing, status: :listed })
-  } by {
-    cases sites_before[at].seen_live.has(listing)
-  }
-
-  prove every other, site in @sites {
-    every listing in site.seen_live.keys() {
-      issued_before.has(Record { listing, status: :listed })
-    }
-  } by {
-    cases other == at
-  }
-
-  // Only the poster makes a confirmed withdrawal, and it gains no listing of its own.
-  prove if receipt is :stored(record) and record != message {
-    record.status == (if record.listing.id.poster == at { :confirmed } else { :reported })
-  }
-
-  prove every id, held in @sites[at].node.records {
-    if id.poster == at and held.status is :listed { before.records.get(id) == held }
-  }
-
-  // Only a listing can put a dropped animal back, and that ends the drop.
-  prove every id in @sites[at].dropped.keys() {
-    sites_before[at].dropped.has(id) and (id != message.listing.id or message.status is not :listed)
-  }
-
-  prove if message.status is not :listed and receipt is :stored(record) {
-    record.status is not :listed
-  }
-
-  prove every id in @sites[at].dropped.keys() {
-    lacks_listing(before, id) and lacks_listing(@sites[at].node, id)
-  }
-
-  prove every other, site in @sites {
-    every id in site.dropped.keys() { lacks_listing(site.node, id) }
-  } by {
-    cases other == at
-  }
-
-  // So each mark has been heard of and is settled, and all that's heard of is kept out or settled.
+  // A withdrawn listing stays down: what was kept out still is, by its withdrawal or by a mark that
+  // lasts long enough.
   prove every listing: ListingId {
-    if @sites[at].node.marks.get(listing) is some(due) {
-      @sites[at].heard_withdrawn.has(listing)
-        and is_settled_by(@policy, issued_before, listing, due)
-    }
+    if keeps_out(before.node, listing) { keeps_out(after.node, listing) }
   }
 
-  prove every heard: ListingId {
-    if @sites[at].heard_withdrawn.has(heard) {
-      if @sites[at].has_kept_time {
-        keeps_out(@sites[at].node, heard)
-          or is_settled_by(@policy, issued_before, heard, @now + @policy.clock_error)
-      }
+  proof new_mark_is_settled(old self, at, message)
+  proof stays_settled(@policy, old @issued, @issued)
+
+  // A live listing stays up: the site still accounts for each one that it did, and now for a live
+  // message too.
+  prove every listing: Listing {
+    if accounts_for(before, listing) { accounts_for(after, listing) }
+  } by {
+    cases has_heard_or_later(before, listing)
+  }
+
+  prove if message.is_visible(clock) and has_good_clocks(old @sites, before, message.listing.id) {
+    accounts_for(after, message.listing)
+  } by {
+    live_message_is_welcome(old self, at, message)
+  }
+
+  prove every listing in after.seen_live.keys() {
+    if has_good_clocks(old @sites, before, listing.id) {
+      accounts_for(after, listing) or listing.expires + @policy.clock_error <= @now
     }
   } by {
-    cases sites_before[at].heard_withdrawn.has(heard)
+    cases before.seen_live.has(listing)
   }
 
-  prove every other, site in @sites {
-    every heard: ListingId {
-      if site.heard_withdrawn.has(heard) {
-        if site.has_kept_time {
-          keeps_out(site.node, heard)
-            or is_settled_by(@policy, issued_before, heard, @now + @policy.clock_error)
-        }
-      }
-    }
-  } by {
-    cases other == at
+  // A return outlives old adoptions: a new withdrawal goes back to a recent one.
+  proof known_adoption_is_near(old self, at, message)
+
+  // Passing a listing along never changes it: the only new record is the one on the receipt.
+  prove every id, held in after.node.records { @issued.has(held) } by {
+    prove before.node.records.get(id) == held or arrival.receipt == :stored(held)
   }
 
-  prove every other, site in @sites {
-    every listing: ListingId {
-      if site.node.marks.get(listing) is some(due) {
-        site.heard_withdrawn.has(listing) and is_settled_by(@policy, issued_before, listing, due)
-      }
-    }
-  } by {
-    cases other == at
-  }
-
-  proof stays_settled(@policy, issued_before, @issued)
-
-  // A delivery mends no clock.
-  prove if all_kept_time(@sites) { all_kept_time(sites_before) } by {
-    prove every other, site in sites_before { @sites[other].has_kept_time and site.has_kept_time }
+  // A dropped animal stays down: only a listing can put it back, and that ends the drop.
+  prove every id in after.dropped.keys() { lacks_listing(after.node, id) } by {
+    prove before.dropped.has(id) and lacks_listing(before.node, id)
+    cases id == message.listing.id
   }
 
   arrival

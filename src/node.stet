@@ -305,6 +305,9 @@ pub fn Node.adopt(edit self, id: AnimalId, animal: Str, clock: Time) -> Adoption
     }
   }
 
+  // It makes no new version.
+  claim @histories.get(id)?.latest == (old @histories).get(id)?.latest
+
   claim if succeeds { result.note == @notes.get(id) }
   claim if id.poster != @id {
     @notes.get(id) is some(note) and note.animal == animal and note.made_at == clock

@@ -1,6 +1,11 @@
 // All the nodes together, with what only an observer knows: the true time, each clock's error, and
 // who has heard what. Any record that a node ever made can be delivered to any node, at any time
 // and any number of times, so this covers whatever a network might do.
+//
+// The main rules come first, as four public proofs, and `Cluster`'s claims begin with the others.
+// The words that they use are defined at the end, and the lemmas are in cluster_lemmas.stet.
+part cluster_lemmas
+
 import ./listing_map { ListingMap }
 import ./node {
   Adoption, Arrival, Node, Receipt, differs_only_at, is_fair_adoption, is_fair_drop,
@@ -11,6 +16,70 @@ import ./records {
   mark_deadline, note_deadline,
 }
 import ./times { Span, Time, max_span }
+
+// Rule 1 in NOTES.md: a node whose clock has been good never shows a listing whose withdrawal it
+// has heard of, or any earlier listing of that animal.
+pub proof fn withdrawn_listings_stay_down(cluster: Cluster, at: NodeId, heard: ListingId) {
+  require at < cluster.sites.size
+
+  spec site = cluster.sites[at]
+  claim if site.has_kept_time
+      and site.heard_withdrawn.has(heard)
+      and site.node.records.get(heard.0) is some(held)
+      and held.listing.number <= heard.1
+      and held.status is :listed {
+    cluster.now + site.skew >= held.listing.expires
+  }
+}
+
+// A live listing that has reached a node is shown there until it expires, the node hears of its
+// withdrawal or a later listing's, a later listing displaces it or it's dropped, if that node's
+// clock and the poster's have been good.
+pub proof fn live_listings_stay_up(cluster: Cluster, at: NodeId, listing: Listing) {
+  require at < cluster.sites.size
+
+  spec site = cluster.sites[at]
+  claim if site.seen_live.has(listing)
+      and has_good_clocks(cluster.sites, site, listing.id)
+      and cluster.now + site.skew < listing.expires
+      and not has_heard_or_later(site, listing) {
+    holds_or_later(site.node, listing)
+  }
+}
+
+// Nothing has to be kept forever. However a listing is renewed, relayed or withdrawn, and whatever
+// the clocks do, its first version fixes a reading by which every node can forget it.
+pub proof fn nothing_is_kept_forever(cluster: Cluster, first: Record, at: NodeId) {
+  require cluster.issued.has(first), first.listing.renewals == 0, at < cluster.sites.size
+
+  spec policy = cluster.policy
+  claim if cluster.sites[at].node.records.get(first.listing.id) is some(held)
+      and held.listing.number == first.listing.number {
+    deadline(policy, held)
+      <= first.listing.expires + policy.renewals * policy.lifetime + 2 * policy.clock_error
+  }
+}
+
+// With good clocks, an animal that's returned more than four clock errors after its last adoption
+// has no withdrawal anywhere, of that listing or any later one.
+pub proof fn a_return_outlives_old_adoptions(cluster: Cluster, returned: Return) {
+  require cluster.returns.has(returned), all_kept_time(cluster.sites)
+  require if cluster.adopted.get(returned.id) is some(time) {
+    time + 4 * cluster.policy.clock_error < returned.time
+  }
+
+  claim every record in cluster.issued {
+    if record.listing.id == returned.id and record.listing.number >= returned.number {
+      record.status is :listed
+    }
+  }
+
+  claim every site in cluster.sites {
+    every heard: ListingId {
+      if site.heard_withdrawn.has(heard) { heard.0 != returned.id or heard.1 < returned.number }
+    }
+  }
+}
 
 // How far a clock is ahead of the true time.
 pub type Skew = Int where -max_span <= it <= max_span
@@ -32,6 +101,33 @@ pub data Site {
 
   // The animals that it has dropped, and of which no listing has reached it since.
   dropped: ProofOnly<SpecSet<AnimalId>> = proof_only(SpecSet<AnimalId>()),
+}
+
+fn Site.hear(edit self, record: Record) {
+  claim identical(self, Site { ..old self, heard_withdrawn: @heard_withdrawn })
+  claim every listing: ListingId {
+    @heard_withdrawn.has(listing)
+      == ((old @heard_withdrawn).has(listing)
+        or (record.status is not :listed and listing == (record.listing.id, record.listing.number)))
+  }
+
+  claim every listing: Listing {
+    if has_heard_or_later(old self, listing) { has_heard_or_later(self, listing) }
+  }
+
+  if record.is_withdrawal() {
+    @heard_withdrawn.put((record.listing.id, record.listing.number), ())
+  }
+}
+
+// Brings the observer's account up to date with a message that has reached the node.
+fn Site.observe(edit self, message: Record, receipt: Receipt, clock: Time) {
+  if receipt is not :ignored(:old_news) { @hear(message) }  // Most messages are duplicates.
+  if message.is_visible(clock) {
+    @seen_live = proof_only(@seen_live.with_key(message.listing))
+  }
+
+  if not message.is_withdrawal() { @dropped = proof_only(@dropped.without(message.listing.id)) }
 }
 
 // A return that was accepted, with the number of the listing that it made and its true time.
@@ -160,7 +256,9 @@ pub type Cluster {
     }
   }
 
-  // The rest says why the first claim and the public proofs below go on holding.
+  // The rest are the facts that keep the rules true, under the rule that needs each.
+
+  // --- For all the rules ---
   claim every at, site in @sites { site.node.id == at and site.node.policy == @policy }
   claim every site in @sites {
     if site.has_kept_time { -@policy.clock_error <= site.skew <= @policy.clock_error }
@@ -224,7 +322,24 @@ pub type Cluster {
     }
   }
 
-  // A mark comes from a withdrawal that the node heard of, and lasts as long as one of those two.
+  // A later version never expires sooner.
+  claim every record in @issued {
+    every other in @issued {
+      if is_same_listing(other.listing, record.listing)
+          and other.listing.renewals <= record.listing.renewals {
+        other.listing.expires <= record.listing.expires
+      }
+    }
+  }
+
+  // A node holds a withdrawal only if it has heard of it.
+  claim every site in @sites {
+    every _, held in site.node.records { held.status is :listed or has_heard(site, held.listing) }
+  }
+
+  // --- For `withdrawn_listings_stay_down` ---
+  // A mark comes from a withdrawal that the node heard of, and lasts as long as a record of that
+  // withdrawal or of a later listing would.
   claim every site in @sites {
     every listing: ListingId {
       if site.node.marks.get(listing) is some(due) {
@@ -233,8 +348,8 @@ pub type Cluster {
     }
   }
 
-  // A good clock lets go of a withdrawal and its mark only when that limit has passed on all good
-  // clocks.
+  // A good clock lets go of a withdrawal and its mark only when every version of its listing has
+  // expired on all good clocks.
   claim every site in @sites {
     every heard: ListingId {
       if site.heard_withdrawn.has(heard) {
@@ -246,6 +361,7 @@ pub type Cluster {
     }
   }
 
+  // --- For the rule that a node shows no listing from before its staff's adoption ---
   // With good clocks, a note covers the listings that were made before it, and limits their
   // versions.
   claim every site in @sites {
@@ -275,6 +391,7 @@ pub type Cluster {
     }
   }
 
+  // --- For `a_return_outlives_old_adoptions` ---
   // With good clocks, a note is made within one clock error of its adoption, and a stay begins
   // within one of its return. So a withdrawn stay began at most three after the last adoption.
   claim every id: AnimalId {
@@ -308,16 +425,7 @@ pub type Cluster {
     }
   }
 
-  // A later version never expires sooner.
-  claim every record in @issued {
-    every other in @issued {
-      if is_same_listing(other.listing, record.listing)
-          and other.listing.renewals <= record.listing.renewals {
-        other.listing.expires <= record.listing.expires
-      }
-    }
-  }
-
+  // --- For `live_listings_stay_up` ---
   // A poster has seen each version, and with a good clock, made none that lasts too long.
   claim every record in @issued {
     spec poster = @sites[record.listing.id.poster]
@@ -325,11 +433,6 @@ pub type Cluster {
       and if poster.has_kept_time {
         record.listing.expires <= @now + @policy.clock_error + @policy.lifetime
       }
-  }
-
-  // A node holds a withdrawal only if it has heard of it.
-  claim every site in @sites {
-    every _, held in site.node.records { held.status is :listed or has_heard(site, held.listing) }
   }
 
   // A good clock lets go of a listing only when it has expired on all good clocks.
@@ -342,273 +445,6 @@ pub type Cluster {
       }
     }
   }
-
-// A node whose clock has been good never shows a listing whose withdrawal it has heard of, or any
-// earlier listing of that animal.
-pub proof fn withdrawn_listings_stay_down(cluster: Cluster, at: NodeId, heard: ListingId) {
-  require at < cluster.sites.size
-
-  spec site = cluster.sites[at]
-  claim if site.has_kept_time
-      and site.heard_withdrawn.has(heard)
-      and site.node.records.get(heard.0) is some(held)
-      and held.listing.number <= heard.1
-      and held.status is :listed {
-    cluster.now + site.skew >= held.listing.expires
-  }
-}
-
-// A live listing that has reached a node is shown there until it expires, the node hears of its
-// withdrawal or a later listing's, a later listing displaces it or it's dropped, if that node's
-// clock and the poster's have been good.
-pub proof fn live_listings_stay_up(cluster: Cluster, at: NodeId, listing: Listing) {
-  require at < cluster.sites.size
-
-  spec site = cluster.sites[at]
-  claim if site.seen_live.has(listing)
-      and has_good_clocks(cluster.sites, site, listing.id)
-      and cluster.now + site.skew < listing.expires
-      and not has_heard_or_later(site, listing) {
-    holds_or_later(site.node, listing)
-  }
-}
-
-// Nothing has to be kept forever. However a listing is renewed, relayed or withdrawn, and whatever
-// the clocks do, its first version fixes a reading by which every node can forget it.
-pub proof fn nothing_is_kept_forever(cluster: Cluster, first: Record, at: NodeId) {
-  require cluster.issued.has(first), first.listing.renewals == 0, at < cluster.sites.size
-
-  spec policy = cluster.policy
-  claim if cluster.sites[at].node.records.get(first.listing.id) is some(held)
-      and held.listing.number == first.listing.number {
-    deadline(policy, held)
-      <= first.listing.expires + policy.renewals * policy.lifetime + 2 * policy.clock_error
-  }
-}
-
-// With good clocks, an animal that's returned more than four clock errors after its last adoption
-// has no withdrawal anywhere, of that listing or any later one.
-pub proof fn a_return_outlives_old_adoptions(cluster: Cluster, returned: Return) {
-  require cluster.returns.has(returned), all_kept_time(cluster.sites)
-  require if cluster.adopted.get(returned.id) is some(time) {
-    time + 4 * cluster.policy.clock_error < returned.time
-  }
-
-  claim every record in cluster.issued {
-    if record.listing.id == returned.id and record.listing.number >= returned.number {
-      record.status is :listed
-    }
-  }
-
-  claim every site in cluster.sites {
-    every heard: ListingId {
-      if site.heard_withdrawn.has(heard) { heard.0 != returned.id or heard.1 < returned.number }
-    }
-  }
-}
-
-// With good clocks, whatever can make a node withdraw a listing goes back to a recent adoption.
-proof fn known_adoption_is_near(cluster: Cluster, at: NodeId, message: Record) {
-  require at < cluster.sites.size, cluster.issued.has(message)
-
-  claim if all_kept_time(cluster.sites)
-      and (message.status is not :listed
-        or is_known_adopted(cluster.sites[at].node, message.listing)) {
-    began_near_adoption(cluster.policy, cluster.adopted, message.listing)
-  }
-}
-
-// A message can only mark its own listing or that of the record that it meets, and either mark
-// would last long enough.
-proof fn new_mark_is_settled(cluster: Cluster, at: NodeId, message: Record) {
-  require at < cluster.sites.size, cluster.issued.has(message)
-
-  claim if cluster.sites[at].node.records.get(message.listing.id) is some(held) {
-    would_settle(cluster, message, held) and would_settle(cluster, held, message)
-  }
-
-  prove cluster.issued.has(Record { listing: message.listing, status: :listed })
-
-  if cluster.sites[at].node.records.get(message.listing.id) is some(held) {
-    prove cluster.issued.has(Record { listing: held.listing, status: :listed })
-  }
-}
-
-// With good clocks, a live listing never lasts too long to be taken. A node can only turn it away
-// as its own, or for a withdrawal or a mark, and then it accounts for that listing already.
-proof fn live_message_is_welcome(cluster: Cluster, at: NodeId, message: Record) {
-  require at < cluster.sites.size, cluster.issued.has(message)
-  require has_good_clocks(cluster.sites, cluster.sites[at], message.listing.id)
-  require cluster.now + cluster.sites[at].skew < message.listing.expires
-
-  spec site = cluster.sites[at]
-  spec listing = message.listing
-  claim listing.expires
-    <= cluster.now + site.skew + cluster.policy.lifetime + 2 * cluster.policy.clock_error
-  claim if listing.id.poster == at or site.node.marks.reaches(listing) {
-    accounts_for(site, listing)
-  }
-
-  claim if site.node.records.get(listing.id) is some(held) {
-    cluster.issued.has(held) and (held.status is :listed or has_heard(site, held.listing))
-  }
-}
-
-// More records never unsettle a listing.
-proof fn stays_settled(policy: Policy, before: Set<Record>, after: Set<Record>) {
-  require every record in before { after.has(record) }
-
-  claim every listing: ListingId {
-    every clock: Int {
-      if is_settled_by(policy, before, listing, clock) {
-        is_settled_by(policy, after, listing, clock)
-      }
-    }
-  }
-}
-
-spec fn is_same_listing(a: Listing, b: Listing) -> Bool { a.id == b.id and a.number == b.number }
-
-spec fn all_kept_time(sites: [Site]) -> Bool {
-  every site in sites { site.has_kept_time }
-}
-
-// Whether a version is no later than the last that its poster remembers making.
-spec fn is_in_history(sites: [Site], listing: Listing) -> Bool {
-  listing.id.poster < sites.size
-    and sites[listing.id.poster].node.histories.get(listing.id) is some(history)
-    and listing.number <= history.latest.number
-    and listing.expires <= history.latest.expires
-}
-
-// Whether an animal has been posted, and has had at least so many listings.
-spec fn has_listings(sites: [Site], id: AnimalId, count: Int) -> Bool {
-  id.poster < sites.size
-    and sites[id.poster].node.histories.get(id) is some(history)
-    and count <= history.latest.number
-}
-
-// Whether a site has made or received a listing's withdrawal.
-spec fn has_heard(site: Site, listing: Listing) -> Bool {
-  site.heard_withdrawn.has((listing.id, listing.number))
-}
-
-// Whether it has made or received that withdrawal, or one of a later listing of the animal.
-spec fn has_heard_or_later(site: Site, listing: Listing) -> Bool {
-  site.heard_withdrawn.reaches(listing)
-}
-
-// Whether a node will show the listing for at least as long as this version says, or else holds a
-// record of a later listing.
-spec fn holds_or_later(node: Node, listing: Listing) -> Bool {
-  node.records.get(listing.id) is some(held)
-    and (held.listing.number > listing.number
-      or (held.listing.number == listing.number
-        and held.status is :listed
-        and held.listing.expires >= listing.expires))
-}
-
-// Whether a site keeps a listing up, or else has a later listing or a withdrawal as its reason.
-spec fn accounts_for(site: Site, listing: Listing) -> Bool {
-  holds_or_later(site.node, listing) or has_heard_or_later(site, listing)
-}
-
-// Whether a node holds no listing of an animal, and can't make one.
-spec fn lacks_listing(node: Node, id: AnimalId) -> Bool {
-  id.poster != node.id and not (node.records.get(id) is some(held) and held.status is :listed)
-}
-
-// Whether a site's clock has always been good, and so has that of a listing's poster.
-spec fn has_good_clocks(sites: [Site], site: Site, id: AnimalId) -> Bool {
-  site.has_kept_time and id.poster < sites.size and sites[id.poster].has_kept_time
-}
-
-// Whether a site was told of an adoption after a listing was made, and both their clocks are good.
-spec fn was_told(sites: [Site], site: Site, listing: Listing) -> Bool {
-  has_good_clocks(sites, site, listing.id)
-    and site.told_adopted.get(listing.id) is some(count)
-    and listing.number <= count
-}
-
-// Whether a listing's stay began at most three clock errors after the animal's last adoption.
-spec fn began_near_adoption(
-  policy: Policy,
-  adopted: SpecMap<AnimalId, Time>,
-  listing: Listing,
-) -> Bool {
-  adopted.get(listing.id) is some(time)
-    and if listing.stay is :returned(_, clock) { clock <= time + 3 * policy.clock_error }
-}
-
-// Whether a node that holds this record turns away the animal's listing with that number.
-spec fn rules_out(record: Record, number: Int) -> Bool {
-  record.listing.number > number
-    or (record.listing.number == number and record.status is not :listed)
-}
-
-// Whether a node turns a listing away, by something that it can't drop.
-spec fn keeps_out(node: Node, listing: ListingId) -> Bool {
-  node.marks.has(listing)
-    or (node.records.get(listing.0) is some(held)
-      and rules_out(held, listing.1)
-      and (held.listing.number == listing.1 or listing.0.poster == node.id))
-}
-
-// Whether some record that rules a listing out is due to be forgotten by this reading of a clock.
-spec fn is_settled_by(policy: Policy, issued: Set<Record>, listing: ListingId, clock: Int) -> Bool {
-  any record in issued {
-    record.listing.id == listing.0
-      and rules_out(record, listing.1)
-      and deadline(policy, record) <= clock
-  }
-}
-
-// Whether the mark would last long enough, if this withdrawal gave way to that later record.
-spec fn would_settle(cluster: Cluster, withdrawal: Record, later: Record) -> Bool {
-  Listing { id, number, .. } = withdrawal.listing
-  due = mark_deadline(cluster.policy, withdrawal, later.listing)
-  if withdrawal.status is not :listed and number < later.listing.number {
-    is_settled_by(cluster.policy, cluster.issued, (id, number), due)
-  }
-}
-
-// The latest that any version of a record's listing can expire, including those not yet made.
-spec fn last_expiry(policy: Policy, record: Record) -> Int {
-  if record.status is :confirmed { return record.listing.expires }
-  record.listing.expires + (policy.renewals - record.listing.renewals) * policy.lifetime
-}
-
-// The latest that a noted listing can expire after so many renewals, if both clocks are good.
-spec fn noted_expiry(policy: Policy, note: Note, renewals: Int) -> Int {
-  note.made_at + 2 * policy.clock_error + policy.lifetime + renewals * policy.lifetime
-}
-
-fn Site.hear(edit self, record: Record) {
-  claim identical(self, Site { ..old self, heard_withdrawn: @heard_withdrawn })
-  claim every listing: ListingId {
-    @heard_withdrawn.has(listing)
-      == ((old @heard_withdrawn).has(listing)
-        or (record.status is not :listed and listing == (record.listing.id, record.listing.number)))
-  }
-
-  claim every listing: Listing {
-    if has_heard_or_later(old self, listing) { has_heard_or_later(self, listing) }
-  }
-
-  if record.is_withdrawal() {
-    @heard_withdrawn.put((record.listing.id, record.listing.number), ())
-  }
-}
-
-// Brings the observer's account up to date with a message that has reached the node.
-fn Site.observe(edit self, message: Record, receipt: Receipt, clock: Time) {
-  if receipt is not :ignored(:old_news) { @hear(message) }  // Most messages are duplicates.
-  if message.is_visible(clock) {
-    @seen_live = proof_only(@seen_live.with_key(message.listing))
-  }
-
-  if not message.is_withdrawal() { @dropped = proof_only(@dropped.without(message.listing.id)) }
-}
 
 pub fn Cluster.new(policy: Policy, size: Size) -> Cluster {
   claim every site in result.sites { site.has_kept_time }
@@ -941,4 +777,111 @@ pub fn Cluster.forget_mark_if_due(edit self, at: NodeId, listing: ListingId) {
 
   clock = @clock(at)
   @sites[at].node.forget_mark_if_due(listing, clock)
+}
+
+spec fn is_same_listing(a: Listing, b: Listing) -> Bool { a.id == b.id and a.number == b.number }
+
+spec fn all_kept_time(sites: [Site]) -> Bool {
+  every site in sites { site.has_kept_time }
+}
+
+// Whether a version is no later than the last that its poster remembers making.
+spec fn is_in_history(sites: [Site], listing: Listing) -> Bool {
+  listing.id.poster < sites.size
+    and sites[listing.id.poster].node.histories.get(listing.id) is some(history)
+    and listing.number <= history.latest.number
+    and listing.expires <= history.latest.expires
+}
+
+// Whether an animal has been posted, and has had at least so many listings.
+spec fn has_listings(sites: [Site], id: AnimalId, count: Int) -> Bool {
+  id.poster < sites.size
+    and sites[id.poster].node.histories.get(id) is some(history)
+    and count <= history.latest.number
+}
+
+// Whether a site has made or received a listing's withdrawal.
+spec fn has_heard(site: Site, listing: Listing) -> Bool {
+  site.heard_withdrawn.has((listing.id, listing.number))
+}
+
+// Whether a site has made or received the withdrawal of a listing, or of a later one of its animal.
+spec fn has_heard_or_later(site: Site, listing: Listing) -> Bool {
+  site.heard_withdrawn.reaches(listing)
+}
+
+// Whether a node will show the listing for at least as long as this version says, or else holds a
+// record of a later listing.
+spec fn holds_or_later(node: Node, listing: Listing) -> Bool {
+  node.records.get(listing.id) is some(held)
+    and (held.listing.number > listing.number
+      or (held.listing.number == listing.number
+        and held.status is :listed
+        and held.listing.expires >= listing.expires))
+}
+
+// Whether a site keeps a listing up, or else has a later listing or a withdrawal as its reason.
+spec fn accounts_for(site: Site, listing: Listing) -> Bool {
+  holds_or_later(site.node, listing) or has_heard_or_later(site, listing)
+}
+
+// Whether a node holds no listing of an animal, and can't make one.
+spec fn lacks_listing(node: Node, id: AnimalId) -> Bool {
+  id.poster != node.id and not (node.records.get(id) is some(held) and held.status is :listed)
+}
+
+// Whether a site's clock has always been good, and so has that of a listing's poster.
+spec fn has_good_clocks(sites: [Site], site: Site, id: AnimalId) -> Bool {
+  site.has_kept_time and id.poster < sites.size and sites[id.poster].has_kept_time
+}
+
+// Whether a site was told of an adoption after a listing was made, and both their clocks are good.
+spec fn was_told(sites: [Site], site: Site, listing: Listing) -> Bool {
+  has_good_clocks(sites, site, listing.id)
+    and site.told_adopted.get(listing.id) is some(count)
+    and listing.number <= count
+}
+
+// Whether a listing's stay began at most three clock errors after the animal's last adoption.
+spec fn began_near_adoption(
+  policy: Policy,
+  adopted: SpecMap<AnimalId, Time>,
+  listing: Listing,
+) -> Bool {
+  adopted.get(listing.id) is some(time)
+    and if listing.stay is :returned(_, clock) { clock <= time + 3 * policy.clock_error }
+}
+
+// Whether a node that holds this record turns away the animal's listing with that number.
+spec fn rules_out(record: Record, number: Int) -> Bool {
+  record.listing.number > number
+    or (record.listing.number == number and record.status is not :listed)
+}
+
+// Whether a node turns a listing away, by something that it can't drop.
+spec fn keeps_out(node: Node, listing: ListingId) -> Bool {
+  node.marks.has(listing)
+    or (node.records.get(listing.0) is some(held)
+      and rules_out(held, listing.1)
+      and (held.listing.number == listing.1 or listing.0.poster == node.id))
+}
+
+// Whether some record that rules a listing out is due to be forgotten by this reading of a clock.
+spec fn is_settled_by(policy: Policy, issued: Set<Record>, listing: ListingId, clock: Int) -> Bool {
+  any record in issued {
+    record.listing.id == listing.0
+      and rules_out(record, listing.1)
+      and deadline(policy, record) <= clock
+  }
+}
+
+// The latest that any version of a record's listing can expire, including those not yet made.
+spec fn last_expiry(policy: Policy, record: Record) -> Int {
+  if record.status is :confirmed { return record.listing.expires }
+  record.listing.expires + (policy.renewals - record.listing.renewals) * policy.lifetime
+}
+
+// The latest that a noted listing can expire after so many renewals, if both clocks are good.
+spec fn noted_expiry(policy: Policy, note: Note, renewals: Int) -> Int {
+  note.made_at + 2 * policy.clock_error + policy.lifetime + renewals * policy.lifetime
 }

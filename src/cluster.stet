@@ -107,8 +107,7 @@ fn Site.hear(edit self, record: Record) {
   claim identical(self, Site { ..old self, heard_withdrawn: @heard_withdrawn })
   claim every listing: ListingId {
     @heard_withdrawn.has(listing)
-      == ((old @heard_withdrawn).has(listing)
-        or (record.status is not :listed and listing == (record.listing.id, record.listing.number)))
+      == ((old @heard_withdrawn).has(listing) or withdraws(record, listing))
   }
 
   claim every listing: Listing {
@@ -122,7 +121,41 @@ fn Site.hear(edit self, record: Record) {
 
 // Brings the observer's account up to date with a message that has reached the node.
 fn Site.observe(edit self, message: Record, receipt: Receipt, clock: Time) {
+  proved require if receipt is :ignored(:old_news) and message.is_withdrawal() {
+    has_heard(self, message.listing)
+  }
+
+  claim identical(self, Site {
+    ..old self,
+    heard_withdrawn: @heard_withdrawn,
+    seen_live: @seen_live,
+    dropped: @dropped,
+  })
+
+  claim every listing: ListingId {
+    @heard_withdrawn.has(listing)
+      == ((old @heard_withdrawn).has(listing)
+        or withdraws(message, listing)
+        or (receipt is :stored(record) and withdraws(record, listing)))
+  }
+
+  claim every listing: Listing {
+    if has_heard_or_later(old self, listing) { has_heard_or_later(self, listing) }
+  }
+
+  claim every listing: Listing {
+    @seen_live.has(listing)
+      == ((old @seen_live).has(listing)
+        or (listing == message.listing and message.is_visible(clock)))
+  }
+
+  claim every id: AnimalId {
+    @dropped.has(id)
+      == ((old @dropped).has(id) and (id != message.listing.id or message.is_withdrawal()))
+  }
+
   if receipt is not :ignored(:old_news) { @hear(message) }  // Most messages are duplicates.
+  if receipt is :stored(record) and record != message { @hear(record) }
   if message.is_visible(clock) {
     @seen_live = proof_only(@seen_live.with_key(message.listing))
   }
@@ -352,11 +385,9 @@ pub type Cluster {
   // expired on all good clocks.
   claim every site in @sites {
     every heard: ListingId {
-      if site.heard_withdrawn.has(heard) {
-        if site.has_kept_time {
-          keeps_out(site.node, heard)
-            or is_settled_by(@policy, @issued, heard, @now + @policy.clock_error)
-        }
+      if site.heard_withdrawn.has(heard) and site.has_kept_time {
+        keeps_out(site.node, heard)
+          or is_settled_by(@policy, @issued, heard, @now + @policy.clock_error)
       }
     }
   }
@@ -694,22 +725,25 @@ pub fn Cluster.deliver(edit self, at: NodeId, message: Record) -> Arrival {
   @sites[at].observe(message, arrival.receipt, clock)
 
   // If the node stored anything but the message, that's a withdrawal that it has just made.
-  if arrival.receipt is :stored(record) and record != message {
-    @issued.add(record)
-    @sites[at].hear(record)
-  }
+  if arrival.receipt is :stored(record) and record != message { @issued.add(record) }
 
   // That's all that a delivery does. The rest says why each rule survives it.
   spec before = old @sites[at]
   spec after = @sites[at]
 
-  // A withdrawn listing stays down: what was kept out still is, by its withdrawal or by a mark that
-  // lasts long enough.
-  prove every listing: ListingId {
-    if keeps_out(before.node, listing) { keeps_out(after.node, listing) }
+  // A withdrawn listing stays down: it's kept out by its withdrawal, or by a mark that lasts long
+  // enough, unless the withdrawal came too late to matter.
+  proof new_mark_is_settled(old self, at, message)
+  prove every heard: ListingId {
+    if after.heard_withdrawn.has(heard) and after.has_kept_time {
+      keeps_out(after.node, heard)
+        or is_settled_by(@policy, old @issued, heard, @now + @policy.clock_error)
+    }
+  } by {
+    prove if keeps_out(before.node, heard) { keeps_out(after.node, heard) }
+    cases before.heard_withdrawn.has(heard)
   }
 
-  proof new_mark_is_settled(old self, at, message)
   proof stays_settled(@policy, old @issued, @issued)
 
   // A live listing stays up: the site still accounts for each one that it did, and now for a live
@@ -717,7 +751,9 @@ pub fn Cluster.deliver(edit self, at: NodeId, message: Record) -> Arrival {
   prove every listing: Listing {
     if accounts_for(before, listing) { accounts_for(after, listing) }
   } by {
-    cases has_heard_or_later(before, listing)
+    prove if holds_or_later(before.node, listing) {
+      holds_or_later(after.node, listing) or has_heard(after, listing)
+    }
   }
 
   prove if message.is_visible(clock) and has_good_clocks(old @sites, before, message.listing.id) {
@@ -737,9 +773,16 @@ pub fn Cluster.deliver(edit self, at: NodeId, message: Record) -> Arrival {
   // A return outlives old adoptions: a new withdrawal goes back to a recent one.
   proof known_adoption_is_near(old self, at, message)
 
-  // Passing a listing along never changes it: the only new record is the one on the receipt.
+  // Passing a listing along never changes it: the site holds and has seen only what was issued.
   prove every id, held in after.node.records { @issued.has(held) } by {
     prove before.node.records.get(id) == held or arrival.receipt == :stored(held)
+  }
+
+  prove every listing in after.seen_live.keys() {
+    (old @issued).has(Record { listing, status: :listed })
+  } by {
+    prove (old @issued).has(Record { listing: message.listing, status: :listed })
+    cases before.seen_live.has(listing)
   }
 
   // A dropped animal stays down: only a listing can put it back, and that ends the drop.
@@ -798,6 +841,10 @@ spec fn has_listings(sites: [Site], id: AnimalId, count: Int) -> Bool {
   id.poster < sites.size
     and sites[id.poster].node.histories.get(id) is some(history)
     and count <= history.latest.number
+}
+
+spec fn withdraws(record: Record, listing: ListingId) -> Bool {
+  record.status is not :listed and listing == (record.listing.id, record.listing.number)
 }
 
 // Whether a site has made or received a listing's withdrawal.

@@ -46,11 +46,6 @@ None.
   goes back to before its expiry.
 - A poster never takes its own listing back from the network. Once it has forgotten a listing, it
   keeps a late or replayed unconfirmed withdrawal as any site would, until that one's own deadline.
-- A poster whose clock jumps far ahead may lose its listing, and can then neither renew nor withdraw
-  it, but can list the animal again. Any other site may lose a live listing the same way, until it
-  arrives again.
-- Sites pass news to their linked peers at once, and exchange all their records on a link or a
-  restart. They all share one policy.
 - A site that's down does nothing as its clock moves. When it restarts, it hides, shows again or
   forgets each record according to its clock, before it catches up.
 - When a clock's jump or a restart makes both a record and its note due, the record is forgotten

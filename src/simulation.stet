@@ -153,6 +153,7 @@ fn Simulation.replay(edit self, to: NodeId, animal: Str, which: Replayed) {
     :withdrawals => record.is_withdrawal()
   })
 
+  @events.reserve(wanted.size)
   for record in take wanted { @deliver(to, record, from: none) }
 }
 
